@@ -1,0 +1,23 @@
+# Notes
+
+## Open questions
+- **Should the reviewer see the best and worst final difference?** If it named the versions, the way
+  that it moved after a key would show who supplied the listing. So the screen gives it for "the
+  leader", unnamed. A reviewer can still tell that the last rating helped or hurt the leader, so
+  whoever has read an unfinished `report`, which shows who leads, shouldn't do the rating.
+- **Is a version that can no longer lose, but can still tie, the winner?** Taken as no. The questions
+  go on until it's sure to finish ahead, or the score is sure to be a tie.
+- **What about a query that's still undecided when the winner is settled?** It's reported apart, as
+  one that may have got worse, and the reviewer may keep rating to decide it.
+- **Which scale and weights?** The spec gives none, so README.md has the ones that were chosen.
+
+## Rules that must always hold
+1. A winner is never announced if some ratings of the remaining listings could take the win away.
+2. I never see which version supplied a listing. Until I ask for the result, every screen would be
+   the same if the two versions changed places.
+3. I rate a query and listing once, and that rating counts for both versions.
+4. A higher position counts for more, and I'm asked first about the listing whose weight differs most
+   between the versions. I'm never asked about one that can't change the score.
+5. A query that's reported as worse is worse however the rest is rated, and no query that could be
+   worse is left out of the report.
+6. A rating that the screen has accepted is never lost, even if the program is killed.
