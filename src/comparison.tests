@@ -1,0 +1,27 @@
+fn ranked(query: Str, listings: [Str]) -> List<Hit> {
+  List.filled_by(listings.size, at => Hit {
+    pair: Pair { query, listing: listings[at] },
+    position: at + 1,
+  })
+}
+
+fn swings_of(old_hits: [Hit], new_hits: [Hit]) -> Text {
+  stakes = compare(old_hits, new_hits)
+  stakes.map(stake => "{stake.pair.query} {stake.pair.listing} {stake.swing}").sorted().join(", ")
+}
+
+test "a listing that both versions found has one stake" {
+  expect swings_of(ranked("chef", ["a", "b", "c"]), ranked("chef", ["c", "b", "d"]))
+    == "chef a -9, chef b 0, chef c 8, chef d 1"
+}
+
+test "a listing has a separate stake for each query" {
+  expect swings_of(ranked("chef", ["a"]), ranked("cook", ["a"])) == "chef a -1, cook a 1"
+}
+
+test "a short list uses the same weights as a long one" {
+  expect swings_of(ranked("chef", ["a", "b", "c"]), ranked("chef", ["a"]))
+    == "chef a 0, chef b -4, chef c -1"
+}
+
+expect compare([], []).is_empty()

@@ -1,0 +1,46 @@
+// One version's search results, and what each position is worth.
+import ./ratings { Pair, Ratings }
+
+// The limit keeps a score far inside an Int, for as many results as fit in memory.
+pub type Position = Int where 1 <= it <= 10_000
+
+pub data Hit { pair: Pair, position: Position }
+
+// Returns the lowest position that's used, or 0 if there are no hits.
+pub fn depth(hits: [Hit]) -> Int {
+  claim every hit in hits { hit.position <= result }
+  claim result == 0 or any hit in hits { hit.position == result }
+
+  var deepest = 0
+  for hit in hits { deepest = max(deepest, hit.position) }
+  deepest
+}
+
+// With ten positions the weights are 100, 81, 64, … 4, 1. Squares are whole numbers that never
+// level off at any depth, and they make a move near the top count for more than one near the
+// bottom.
+pub fn weight(position: Position, deepest: Int) -> Int {
+  require position <= deepest
+
+  claim result == exact_weight(position, deepest)
+
+  from_bottom = deepest - position + 1
+  from_bottom * from_bottom
+}
+
+pub spec fn exact_weight(position: Int, deepest: Int) -> Int {
+  (deepest + 1 - position) * (deepest + 1 - position)
+}
+
+// A version's score when the rating is over. A pair that `final` leaves out counts as rated 0.
+pub spec fn final_score(hits: [Hit], deepest: Int, final: Ratings) -> Int {
+  hits.sum(hit => exact_weight(hit.position, deepest) * (final.get(hit.pair) else 0))
+}
+
+pub proof fn higher_counts_for_more(higher: Position, lower: Position, deepest: Position) {
+  require higher < lower <= deepest
+
+  claim weight(higher, deepest) > weight(lower, deepest) > 0
+}
+
+expect weight(1, 10) == 100 and weight(2, 10) == 81 and weight(10, 10) == 1
