@@ -1,0 +1,28 @@
+import ./ratings { Pair }
+
+fn stake_of(query: Str, listing: Str, swing: Int) -> Stake {
+  Stake { pair: Pair { query, listing }, swing }
+}
+
+// Answers every question, and returns them in the order that they were asked.
+fn asked(stakes: [Stake]) -> Text {
+  var so_far = Ratings()
+  while next(stakes, so_far) is some(stake) { so_far[stake.pair] = 0 }
+  so_far.keys().map(pair => "{pair.query} {pair.listing}").join(", ")
+}
+
+test "the largest swing comes first, whichever version it favors" {
+  expect asked([stake_of("q", "a", 3), stake_of("q", "b", -8), stake_of("q", "c", 5)])
+    == "q b, q c, q a"
+}
+
+test "a listing that both versions place alike is never asked about" {
+  expect asked([stake_of("q", "a", 0), stake_of("q", "b", 1)]) == "q b"
+}
+
+test "ties don't follow the version or the order of the input" (sign: Bool) {
+  swing = if sign { 4 } else { -4 }
+  stakes = [stake_of("r", "a", swing), stake_of("q", "c", swing), stake_of("q", "b", -swing)]
+  expect asked(stakes) == "q b, q c, r a"
+  expect asked(stakes.reversed()) == "q b, q c, r a"
+}
