@@ -1,0 +1,110 @@
+// Reads the team's three files: listings.csv, old.csv and new.csv.
+import csv
+import io
+import ./comparison { compare }
+import ./ranking { Hit, Position }
+import ./ratings { Pair }
+import ./score { Stake }
+
+pub type Filled = Text where not it.is_blank(), "can't be blank"
+
+// Any other column is ignored, since it could name the version that indexed the listing.
+pub data Listing {
+  id: Filled,
+  title: Filled,
+  company: Text? = none,
+  location: Text? = none,
+  pay: Text? = none,
+  description: Text? = none,
+}
+
+Listing is csv.Csv
+
+data ResultRow { query: Filled, position: Position, listing: Filled }
+ResultRow is csv.Csv
+
+pub type Listings = Map<Text, Listing>
+
+pub data Study { listings: Listings, stakes: List<Stake> }
+
+// A mistake in a file, in words for the person who has to mend it.
+type Mistake { reason: Text }
+
+pub data BadFile { name: Text, reason: Text }
+
+const cell_options = csv.RecordOptions {
+  allow_missing: ["company", "location", "pay", "description"],
+  trim_cells: true,
+}
+
+pub fn load(folder: Path) -> Study {
+  listings = read_file(folder, "listings.csv", parse_listings)
+  old_hits = read_file(folder, "old.csv", text => parse_results(text, listings))
+  new_hits = read_file(folder, "new.csv", text => parse_results(text, listings))
+  Study { listings, stakes: compare(old_hits, new_hits) }
+}
+
+fn read_file<T: Owned>(
+  folder: Path,
+  name: Str,
+  parse: fn(Str) -> T fails Mistake | csv.ParseError | csv.RecordError,
+) -> T {
+  text = io.read_text("{folder}/{name}")
+  parse(text) catch e {
+    reason: Text = match e {
+      Mistake(mistake) => mistake.reason
+      csv.ParseError(error) => "{error}"
+      csv.RecordError(error) => "{error}"
+    }
+
+    fail BadFile { name, reason }
+  }
+}
+
+fn parse_listings(text: Str) -> Listings {
+  var listings = Listings()
+  for listing in csv.decode<Listing>(text, ',', cell_options) {
+    if listings.has(listing.id) {
+      fail Mistake { reason: "two listings have the id \"{listing.id}\"" }
+    }
+
+    listings[listing.id] = listing
+  }
+
+  listings
+}
+
+// A broken export would hand the other version the win, so anything that isn't a whole ranking is
+// refused.
+fn parse_results(text: Str, listings: Listings) -> List<Hit> {
+  hits = csv.decode<ResultRow>(text, ',', cell_options).map(row => Hit {
+    pair: Pair { query: row.query, listing: row.listing },
+    position: row.position,
+  })
+
+  if hits.is_empty() { fail Mistake { reason: "it has no results" } }
+  if hits.first_where(hit => not listings.has(hit.pair.listing)) is some(unknown) {
+    fail Mistake { reason: "the listing \"{unknown.pair.listing}\" isn't in listings.csv" }
+  }
+
+  for query, found in hits.group_by(hit => hit.pair.query) {
+    if ranking_flaw(found) is some(flaw) {
+      fail Mistake { reason: "the query \"{query}\" has {flaw}" }
+    }
+  }
+
+  hits
+}
+
+// Says why one query's hits aren't different listings at positions 1, 2, 3 and so on.
+fn ranking_flaw(hits: [Hit]) -> Text? {
+  var seen = Set<Text>()
+  for above, hit in hits.sorted_by(hit => hit.position) {
+    if hit.position <= above { return "two listings at position {hit.position}" }
+    if hit.position > above + 1 { return "nothing at position {above + 1}" }
+    if seen.has(hit.pair.listing) { return "the listing \"{hit.pair.listing}\" twice" }
+    seen.add(hit.pair.listing)
+  }
+
+  none
+}

@@ -1,0 +1,48 @@
+import system { FakeDisk }
+
+with Fs, Disk, FileInfo, FileControl = FakeDisk.new()
+
+const two_listings = "id,title\na,Chef\nb,Cook\n"
+
+fn load_with(new_rows: Str, listings: Str = two_listings) -> Study {
+  Fs.files["s/listings.csv"] = listings.bytes
+  Fs.files["s/old.csv"] = "query,position,listing\nchef,1,a\n".bytes
+  Fs.files["s/new.csv"] = "query,position,listing\n{new_rows}".into_bytes()
+  load("s")
+}
+
+fn refusal(new_rows: Str, listings: Str = two_listings) -> Text {
+  _ = load_with(new_rows, listings) catch BadFile(bad) { return "{bad.name}: {bad.reason}" }
+  "accepted"
+}
+
+test "rows may be in any order, and spaces around a cell don't count" {
+  stakes = load_with(" chef , 2, a\r\nchef,1,b\r\n").stakes
+  expect stakes.map(stake => "{stake.pair.listing} {stake.swing}").sorted() == ["a -3", "b 4"]
+}
+
+test "a listing's details are optional, and other columns are ignored" {
+  listings =
+    load_with("chef,1,a", "\u{feff}index,id,title,pay,company\nv2,a,Chef,\"$50,000\",\n").listings
+  expect listings["a"] == Listing { id: "a", title: "Chef", pay: "$50,000" }
+}
+
+test "results that aren't a whole ranking are refused" {
+  expect refusal("") == "new.csv: it has no results"
+  expect refusal("chef,1,z") == `new.csv: the listing "z" isn't in listings.csv`
+  expect refusal("chef,2,a") == `new.csv: the query "chef" has nothing at position 1`
+  expect refusal("chef,1,a\nchef,3,b") == `new.csv: the query "chef" has nothing at position 2`
+  expect refusal("chef,1,a\nchef,1,b") == `new.csv: the query "chef" has two listings at position 1`
+  expect refusal("chef,1,a\nchef,2,a") == `new.csv: the query "chef" has the listing "a" twice`
+}
+
+test "a bad cell is reported with its line" {
+  expect refusal(each("chef,0,a", "chef,10001,a", "chef,first,a", " ,1,a", "chef,1", "\"chef,1,a"))
+    .contains("line 2")
+}
+
+test "a listing needs a title and an id of its own" {
+  expect refusal("chef,1,a", "id,title\na,Chef\na,Cook")
+    == `listings.csv: two listings have the id "a"`
+  expect refusal("chef,1,a", "id,title\na,").contains("title")
+}
