@@ -1,0 +1,52 @@
+import ./ratings { Pair, Rating }
+
+// Each row is a query, the swing of one of its listings, and that listing's rating.
+fn report_on(rows: [(Str, Int, Rating?)]) -> Text {
+  var stakes = List<Stake>(), so_far = Ratings()
+  for at, (query, swing, rating) in rows {
+    pair = Pair { query, listing: "{at}" }
+    stakes.push(Stake { pair, swing })
+    if rating is some(given) { so_far[pair] = given }
+  }
+
+  write(stakes, so_far)
+}
+
+test "the queries that got worse are listed apart from those that may have, worst first" {
+  text = report_on([
+    ("better", 900, 3),
+    ("slightly worse", -1, 1),
+    ("much worse", -20, 3),
+    ("much worse", 4, none),
+    ("same or worse", -2, none),
+    ("same or better", 2, none),
+    ("same", 0, none),
+  ])
+  expect text == """
+    The new search did better.
+    Final difference, new minus old: +2,633 to +2,657
+    Pairs rated: 3 of 7
+
+    Queries that got worse: 2 of 6
+      -60 to -48  much worse
+              -1  slightly worse
+
+    Queries that may be worse, and need more ratings: 1 of 6
+      -6 to 0  same or worse
+
+    """
+}
+
+test "the first line gives the verdict" {
+  expect report_on([("q", -1, 1)]).starts_with("The old search did better.\n")
+  expect report_on([("q", 1, 0)]).starts_with("The two searches tied.\n")
+  expect report_on([("q", 1, none)]).starts_with("The winner isn't settled yet.\n")
+}
+
+test "it says so if nothing got worse" {
+  expect report_on([("q", 1, 1)]).ends_with("\nQueries that got worse: 0 of 1\n")
+}
+
+test "a query can't send codes to the terminal" {
+  expect not report_on([("\x1b[2J", -1, 1)]).contains("\x1b")
+}
