@@ -1,9 +1,4 @@
-fn ranked(query: Str, listings: [Str]) -> List<Hit> {
-  List.filled_by(listings.size, at => Hit {
-    pair: Pair { query, listing: listings[at] },
-    position: at + 1,
-  })
-}
+import ./samples { ranked }
 
 fn swings_of(old_hits: [Hit], new_hits: [Hit]) -> Text {
   stakes = compare(old_hits, new_hits)

@@ -50,3 +50,16 @@ pub fn Bounds.verdict(self) -> Verdict {
 }
 
 pub fn Bounds.is_settled(self) -> Bool { @verdict() is not :open }
+
+// Returns the bounds from the side of whichever version has the better prospects.
+pub fn Bounds.for_leader(self) -> Bounds {
+  if @best >= -@worst { self } else { @mirrored() }
+}
+
+fn Bounds.mirrored(self) -> Bounds { Bounds { worst: -@best, best: -@worst } }
+
+pub proof fn leader_is_anonymous(one: Bounds, swapped: Bounds) {
+  require swapped.worst == -one.best and swapped.best == -one.worst
+
+  claim one.for_leader() == swapped.for_leader()
+}
