@@ -1,21 +1,64 @@
+// whichsearch judge FOLDER
 // whichsearch report FOLDER
 //
 // Compares two versions of a job search by a reviewer's blind ratings.
 import cli
 import io
+import screen_io { ScreenIo }
 import system { unquoted_line }
+import terminal
+import extra/term_ui as ui
+import ./app { App }
 import ./report
 import ./saved
 import ./study { BadFile }
+import ./view
 
 // Finds out which of two job searches did better. FOLDER holds listings.csv, old.csv and new.csv,
 // and the ratings are kept there in ratings.json.
 data Options { command: Command }
 
 type Command =
+  | judge(folder: cli.File)   // rate listings until the winner is settled
   | report(folder: cli.File)  // print the result so far
 
 Options is cli.Cli { command as "COMMAND" }
+
+// How long the program has to finish after a signal such as SIGTERM.
+const time_to_stop = 5s
+
+fn run_on_screen(edit sitting: App) -> ui.Ending {
+  var warning = Text()
+  (ending, received) = terminal.full_screen(time_to_stop, screen => with ScreenIo = screen.io() {
+    // `ui.run` would copy the whole study at each key, and after a panic could forget a saved
+    // rating.
+    ui.run_without_undo((edit provider) => with ui.View = edit provider {
+      view.show(edit sitting, edit warning)
+    })
+  })
+
+  // This takes effect when main returns.
+  if received is some(signal) { Signals.exit_with_signal(signal) }
+  ending
+}
+
+fn judge(folder: Path) -> u8 {
+  // Two sittings would overwrite each other's ratings, so the lock comes before they're read.
+  _lock = io.lock("{folder}/", 0s) catch io.Error { reason: :busy, .. } {
+    return io.report(1, "whichsearch: someone is already judging in that folder")
+  }
+
+  var sitting = App.new(folder, study.load(folder), saved.load(folder))
+  ending = run_on_screen(edit sitting) catch e {
+    return io.report(1, "whichsearch: can't use the terminal: {e}")
+  }
+
+  if sitting.stage is :revealed(text) { io.write_stdout(text) }
+  match ending {
+    :quit => 0
+    :interrupted => 130  // as a shell reports Ctrl-C
+  }
+}
 
 fn print_report(folder: Path) -> u8 {
   io.write_stdout(report.write(study.load(folder).stakes, saved.load(folder)))
@@ -24,6 +67,7 @@ fn print_report(folder: Path) -> u8 {
 
 fn run(command: Command) -> u8 {
   match command {
+    :judge(folder) => judge(folder.path())
     :report(folder) => print_report(folder.path())
   }
 }

@@ -1,5 +1,8 @@
 // These tests run the real main on a simulated machine.
-import server/scenarios { CommandResult, run_command, write_file }
+import extra/tui
+import server/scenarios {
+  CommandResult, HostProcess, becomes_true, read_file, run_command, start_command, write_file,
+}
 
 // The questions are Chef for "chef" (+4), Clerk for "chef" (-4), and then the two for "driver"
 // (±3).
@@ -40,5 +43,76 @@ test "a bad or missing file is named" with scenarios {
     }
 
     expect run_command("").exit_code == 2
+  })
+}
+
+fn screen(process: HostProcess) -> Text {
+  var pane = tui.Pane.new(80, 24, 0)
+  _ = pane.push(process.terminal_output().bytes)
+  pane.frame(0).text()
+}
+
+// Types the keys, and waits for the screen to show the text.
+fn press(process: HostProcess, keys: Str, expected: Str) {
+  process.type_text(keys)
+  expect becomes_true(1s, () => screen(process).contains(expected))
+}
+
+fn start_judging() -> HostProcess { start_command("judge s", has_terminal: true) }
+
+test "a sitting carries on after a kill, and leaves its result on the terminal" with scenarios {
+  with_tool(() => {
+    first = start_judging()
+    press(first, "3", "Clerk")
+    first.signal(:kill)
+    _ = first.wait_for_exit(1s)
+
+    second = start_judging()
+    press(second, "", "Clerk")
+    press(second, "0", "It's settled.")
+    second.type_text("\rq")
+    expect second.wait_for_exit(1s) == 0
+    expect screen(second).starts_with("The new search did better.")
+  })
+}
+
+test "stopping early names no version" with scenarios {
+  (key, exit_code) = each(("q", 0), ("\x03", 130))
+  with_tool(() => {
+    process = start_judging()
+    process.type_text("3{key}")
+    expect process.wait_for_exit(1s) == exit_code
+    expect not process.terminal_output().contains("new")
+      and not process.terminal_output().contains("old")
+  })
+}
+
+test "during a sitting, a second reviewer is turned away but a report works" with scenarios {
+  with_tool(() => {
+    first = start_judging()
+    press(first, "3", "Clerk")
+    expect run_command("judge s") == CommandResult {
+      exit_code: 1,
+      stderr: "whichsearch: someone is already judging in that folder\n",
+    }
+
+    expect run_command("report s").stdout.contains("Pairs rated: 1 of 4")
+    press(first, "0", "It's settled.")
+  })
+}
+
+test "damaged ratings are left as they are" with scenarios {
+  with_tool(() => {
+    write_file("s/ratings.json", "oops")
+    process = start_judging()
+    process.type_text("3q")
+    expect process.wait_for_exit(1s) == 1 and read_file("s/ratings.json") == "oops"
+  })
+}
+
+test "it says so if there's no terminal" with scenarios {
+  with_tool(() => {
+    refused = run_command("judge s")
+    expect refused.exit_code == 1 and refused.stderr.contains("can't use the terminal")
   })
 }

@@ -1,0 +1,118 @@
+// What the screen shows, and what each key does.
+import io
+import extra/term_ui as ui
+import extra/tui { Run, Style }
+import ./app { App, Question }
+import ./ratings { Rating }
+import ./report { signed }
+import ./study { Listing }
+
+table Answer | key: Char | rating: Rating | title: Str {
+  no_fit     | '0'       | 0              | "No fit"
+  weak       | '1'       | 1              | "Weak"
+  good       | '2'       | 2              | "Good"
+  great      | '3'       | 3              | "Great"
+}
+
+const strong = Style { bold: true }
+const faint = Style { dim: true }
+const accent = Style { color: :cyan, bold: true }
+
+// `warning` says why the last change wasn't saved, and is empty if it was.
+pub fn show(edit sitting: App, edit warning: Text) {
+  ui.column(padding: (1, 0), () => {
+    ui.row(gap: 2, () => {
+      ui.label("Which search did better?", style: strong, width: :fill)
+      ui.label("{sitting.rated_now.size} rated this sitting", style: faint)
+    })
+
+    match sitting.stage {
+      :asking(question) => show_question(question)
+      :settled => show_settled()
+      :revealed(text) => show_report(text)
+    }
+
+    if not warning.is_empty() { ui.text(warning, style: Style { color: :red, bold: true }) }
+    handle_keys(edit sitting, edit warning)
+    ui.key_help()
+  })
+}
+
+fn handle_keys(edit sitting: App, edit warning: Text) {
+  if sitting.stage is :asking(_) {
+    for answer in Answer.all {
+      if ui.is_pressed(:char(answer.key)) { warning = attempt(() => sitting.rate(answer.rating)) }
+    }
+  }
+
+  if sitting.stage is :settled and ui.is_pressed(:enter, help: "see the result") {
+    sitting.show_result()
+  }
+
+  if sitting.can_undo() and ui.is_pressed(:char('u'), help: "undo") {
+    warning = attempt(() => sitting.undo())
+  }
+
+  if ui.is_pressed(:char('q'), help: "quit") { ui.quit() }
+}
+
+// Makes a change, and returns the warning to show.
+fn attempt(change: fn() fails io.Error) -> Text {
+  change() catch e { return "Not saved, so press it again: {e}" }
+  ""
+}
+
+fn show_question(question: Question) {
+  ui.panel(
+    "Someone searched for",
+    padding: (1, 0),
+    () => ui.text(question.pair.query, style: accent),
+  )
+
+  // The name makes each question start at the top of its description.
+  ui.component("{question.pair}", () => show_listing(question.listing))
+
+  var runs: List<Run> = [Run { text: "How well does it fit?", style: strong }]
+  for answer in Answer.all {
+    runs.push(Run { text: "  [{answer.key}]", style: accent })
+    runs.push(Run { text: " {answer.title}" })
+  }
+
+  ui.styled_text(runs)
+  ui.separator()
+  ui.text(
+    "The leader's final margin: {signed(question.leader.worst)} at worst, {signed(question.leader.best)} at best"
+  )
+  ui.text("At most {question.most_left.with_noun("question", "questions")} to go", style: faint)
+  ui.separator()
+}
+
+fn show_listing(listing: Listing) {
+  details = [listing.company, listing.location, listing.pay].filter_map(detail => detail)
+  ui.panel("and found", height: :fill, padding: (1, 0), () => ui.scroll("listing", () => {
+    ui.text(listing.title, style: strong)
+    if not details.is_empty() { ui.text(details.join(" · ")) }
+    if listing.description is some(description) { ui.text("\n{description.lines().join("\n")}") }
+  }))
+}
+
+fn show_settled() {
+  ui.panel("", height: :fill, gap: 1, padding: (1, 0), () => {
+    ui.spacer()
+    ui.text("It's settled.", style: Style { color: :green, bold: true }, align: :center)
+    ui.text("No more ratings could change which search did better.", align: :center)
+    ui.text("Once you've seen the result, you can't undo.", style: faint, align: :center)
+    ui.spacer()
+  })
+}
+
+fn show_report(text: Str) {
+  lines = text.lines()
+  ui.panel("Result", height: :fill, padding: (1, 0), () => {
+    ui.scroll_list(
+      "report",
+      lines.size,
+      at => ui.text(lines[at], style: if at == 0 { accent } else { Style {} }),
+    )
+  })
+}

@@ -1,0 +1,67 @@
+import system { FakeDisk }
+import ./samples { small_study }
+import ./study { Study }
+
+with Fs, Disk, FileInfo, FileControl = FakeDisk.new()
+
+// A sitting on a screen with no terminal.
+type Desk { sitting: App, session: ui.Session, warning: Text = "" }
+
+fn Desk.new(take material: Study, size: (Int, Int) = (80, 24)) -> Desk {
+  Desk { sitting: App.new(".", material, Map()), session: ui.Session.new(size) }
+}
+
+fn Desk.press(edit self, keys: Str) -> tui.Frame {
+  @session.send_keys(keys)
+  @session.render((edit provider) => with ui.View = edit provider {
+    show(edit @sitting, edit @warning)
+  })
+}
+
+fn screen_after(keys: Str) -> Text {
+  var desk = Desk.new(small_study())
+  desk.press(keys).text()
+}
+
+test "a question shows one query, one listing, the keys and the bounds" {
+  screen = screen_after("3")
+  expect screen.contains(
+    each("chef", "Clerk", "[3] Great", "-9 at worst, +21 at best", "At most 3 questions")
+  )
+  expect not screen.contains(each("Chef", "driver", "old", "new"))
+}
+
+test "other keys rate nothing" { expect screen_after("4x\r u") == screen_after("") }
+
+test "the winner is announced as settled, and named at Enter" {
+  expect screen_after("30").contains("It's settled.")
+  expect screen_after("30\r").contains("The new search did better.")
+  expect screen_after("03\r").contains("The old search did better.")
+  expect screen_after("1122\r").contains("The two searches tied.")
+  expect screen_after("03\r").contains("-12  chef")
+}
+
+test "u goes back a question" { expect screen_after("30u") == screen_after("3") }
+
+test "a failed save shows a warning, until the key works" {
+  var desk = Desk.new(small_study())
+  Fs.free_bytes = 0
+  refused = desk.press("3").text()
+  expect refused.contains("Not saved") and refused.contains("Chef")
+
+  Fs.free_bytes = 100_000
+  expect desk.press("3").text() == screen_after("3")
+}
+
+test "a long description scrolls on a small screen, and the next starts at its top" {
+  var material = small_study()
+  for id in ["Chef", "Clerk"] {
+    material.listings[id].description = "{"More.\r\n".repeat(40)}The end."
+  }
+
+  var desk = Desk.new(material, (40, 20))
+  first = desk.press("").text()
+  expect first.contains("Great") and not first.contains("The end.") and not first.contains("More.?")
+  expect desk.press("\x1b[F").text().contains("The end.")
+  expect desk.press("1").text().contains("Clerk")
+}
