@@ -16,13 +16,13 @@ fn App.asks_about(self, title: Str) -> Bool {
 
 test "the questions stop as soon as the winner is settled" {
   expect after_rating([3]).asks_about("Clerk")
-  expect after_rating([3, 0]).stage is :settled
+  expect after_rating([3, 0]).stage is :settled(_)
   expect after_rating([3, 1]).asks_about("Golfer")
 }
 
 test "identical rankings need no questions" {
   hits = ranked("chef", ["Chef", "Clerk"])
-  expect App.new(".", study_of(hits, hits), Ratings()).stage is :settled
+  expect App.new(".", study_of(hits, hits), Ratings()).stage is :settled(_)
 }
 
 test "undo asks again, even after the rating that settled it" {
@@ -61,4 +61,23 @@ test "what can't be saved doesn't happen" {
   expect app.rate(0) fails io.Error { reason: :full, .. }
   expect app.undo() fails io.Error { reason: :full, .. }
   expect app.asks_about("Clerk") and app.rated_now.size == 1 and saved.load(".") == app.given
+}
+
+test "rating on skips the queries that are already decided" {
+  material = study_of(
+    ranked("driver", ["Trucker", "Golfer"]),
+    ranked("chef", ["Chef", "Cook", "Baker"]) + ranked("driver", ["Trucker", "Golfer", "Pilot"]),
+  )
+  var app = App.new(".", material, Ratings())
+  app.rate(3)
+  expect app.stage is :settled(1)
+  app.keep_rating()
+  expect app.asks_about("Pilot")
+  app.rate(0)
+  expect app.stage is :settled(0)
+
+  app.undo()
+  expect app.asks_about("Pilot")
+  app.undo()
+  expect app.asks_about("Chef")
 }

@@ -26,6 +26,13 @@ pub fn findings(stakes: [Stake], so_far: Ratings) -> List<Finding> {
   by_query.map(group => Finding { query: group.key, change: bounds(group.value, so_far) })
 }
 
+// Returns the stakes of each query that isn't yet known to be better, worse or the same. Asking
+// only about those that may be worse would tell the reviewer which way their ratings had counted.
+pub fn undecided(stakes: [Stake], so_far: Ratings) -> List<List<Stake>> {
+  by_query = stakes.group_by(stake => stake.pair.query).values()
+  by_query.filter(group => not bounds(group, so_far).is_settled())
+}
+
 // No query is blamed wrongly, and none that ends up worse goes unmentioned.
 pub proof fn findings_stand(stakes: [Stake], so_far: Ratings, final: Ratings) {
   require can_become(so_far, final)

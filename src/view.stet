@@ -2,7 +2,7 @@
 import io
 import extra/term_ui as ui
 import extra/tui { Run, Style }
-import ./app { App, Question }
+import ./app { App, Progress, Question }
 import ./ratings { Rating }
 import ./report { signed }
 import ./study { Listing }
@@ -28,7 +28,7 @@ pub fn show(edit sitting: App, edit warning: Text) {
 
     match sitting.stage {
       :asking(question) => show_question(question)
-      :settled => show_settled()
+      :settled(open_queries) => show_settled(open_queries)
       :revealed(text) => show_report(text)
     }
 
@@ -45,8 +45,14 @@ fn handle_keys(edit sitting: App, edit warning: Text) {
     }
   }
 
-  if sitting.stage is :settled and ui.is_pressed(:enter, help: "see the result") {
+  if sitting.stage is :settled(_) and ui.is_pressed(:enter, help: "see the result") {
     sitting.show_result()
+  }
+
+  if sitting.stage is :settled(open)
+      and open > 0
+      and ui.is_pressed(:char('k'), help: "keep rating") {
+    sitting.keep_rating()
   }
 
   if sitting.can_undo() and ui.is_pressed(:char('u'), help: "undo") {
@@ -80,11 +86,21 @@ fn show_question(question: Question) {
 
   ui.styled_text(runs)
   ui.separator()
-  ui.text(
-    "The leader's final margin: {signed(question.leader.worst)} at worst, {signed(question.leader.best)} at best"
-  )
+  ui.text(describe(question.progress))
   ui.text("At most {question.most_left.with_noun("question", "questions")} to go", style: faint)
   ui.separator()
+}
+
+fn describe(progress: Progress) -> Text {
+  match progress {
+    :leader(margin) =>
+      "The leader's final margin: {signed(margin.worst)} at worst, {signed(margin.best)} at best"
+    :open_queries(count) => "The winner is settled. {still_open(count)}"
+  }
+}
+
+fn still_open(count: Size) -> Text {
+  "{count.with_noun("query is", "queries are")} still undecided."
 }
 
 fn show_listing(listing: Listing) {
@@ -96,12 +112,16 @@ fn show_listing(listing: Listing) {
   }))
 }
 
-fn show_settled() {
+fn show_settled(open_queries: Size) {
   ui.panel("", height: :fill, gap: 1, padding: (1, 0), () => {
     ui.spacer()
     ui.text("It's settled.", style: Style { color: :green, bold: true }, align: :center)
     ui.text("No more ratings could change which search did better.", align: :center)
-    ui.text("Once you've seen the result, you can't undo.", style: faint, align: :center)
+    if open_queries > 0 {
+      ui.text("{still_open(open_queries)} Keep rating to find all that got worse.", align: :center)
+    }
+
+    ui.text("Seeing the result ends this sitting's rating.", style: faint, align: :center)
     ui.spacer()
   })
 }

@@ -65,3 +65,11 @@ test "a long description scrolls on a small screen, and the next starts at its t
   expect desk.press("\x1b[F").text().contains("The end.")
   expect desk.press("1").text().contains("Clerk")
 }
+
+test "k goes on to decide the open queries" {
+  expect screen_after("30").contains(each("1 query is still undecided.", "keep rating"))
+  expect screen_after("30\r").contains("-9 to +9  driver")
+  expect screen_after("30k").contains("Golfer") and not screen_after("30k").contains("margin")
+  expect not screen_after("30k03").contains("keep rating")
+  expect screen_after("30k03\r").contains(each("got worse: 1 of 2", "-9  driver"))
+}
