@@ -1,6 +1,7 @@
 import io
 import system { FakeDisk }
-import ./samples { ranked, small_study, study_of }
+import ./ranking { Hit }
+import ./samples { Job, Query, hits_of, ranked, small_study, study_of }
 
 with Fs, Disk, FileInfo, FileControl = FakeDisk.new()
 
@@ -80,4 +81,69 @@ test "rating on skips the queries that are already decided" {
   expect app.asks_about("Pilot")
   app.undo()
   expect app.asks_about("Chef")
+}
+
+// A slow model that shares nothing with the program. It tries every rating of every unrated pair,
+// and returns each final difference that can result.
+fn possible_differences(
+  old_hits: [Hit],
+  new_hits: [Hit],
+  deepest: Int,
+  given: Ratings,
+) -> List<Int> {
+  all_hits = old_hits + new_hits
+  unrated = all_hits.first_where(hit => not given.has(hit.pair))
+    else return [model_score(new_hits, deepest, given) - model_score(old_hits, deepest, given)]
+
+  var differences = List<Int>(), tried = copy given
+  for rating in 0..=3 {
+    tried[unrated.pair] = rating
+    differences += possible_differences(old_hits, new_hits, deepest, tried)
+  }
+
+  differences
+}
+
+fn model_score(hits: [Hit], deepest: Int, given: Ratings) -> Int {
+  hits.sum(hit => [1, 4, 9][deepest - hit.position] * given[hit.pair])
+}
+
+test "at every step, a sitting agrees with trying every remaining rating" (
+  old_found: List<(Query, Job)>,
+  new_found: List<(Query, Job)>,
+  answers: [Rating; 6],
+) {
+  old_hits = hits_of(old_found)
+  new_hits = hits_of(new_found)
+  deepest = (old_hits + new_hits).map(hit => hit.position).max() else 0
+  var app = App.new(".", study_of(old_hits, new_hits), Ratings())
+  while app.stage is :asking(question) {
+    possible = possible_differences(old_hits, new_hits, deepest, app.given)
+    expect possible.any(each => each.sign() != possible[0].sign())
+    expect question.progress is :leader(shown)
+      and [(some(shown.worst), some(shown.best)), (some(-shown.best), some(-shown.worst))].has(
+        (possible.min(), possible.max())
+      )
+    expect not app.given.has(question.pair)
+    app.rate(answers[app.given.size])
+  }
+
+  app.show_result()
+  :revealed(text) = app.stage else panic("there's no result")
+  headlines = ["The old search did better.", "The two searches tied.", "The new search did better."]
+  expect possible_differences(old_hits, new_hits, deepest, app.given)
+    .all(each => text.starts_with(headlines[each.sign() + 1]))
+
+  (worse, doubtful) = text.cut_text("Queries that may be worse")
+  for query in Query.all {
+    changes = possible_differences(
+      old_hits.filter(hit => hit.pair.query == query.name),
+      new_hits.filter(hit => hit.pair.query == query.name),
+      deepest,
+      app.given,
+    )
+    losses = changes.count(change => change < 0)
+    expect worse.contains(query.name) == (losses == changes.size)
+    expect (doubtful else "").contains(query.name) == (0 < losses < changes.size)
+  }
 }

@@ -27,3 +27,15 @@ pub fn small_study() -> Study {
     ranked("chef", ["Chef"]) + ranked("driver", ["Golfer", "Trucker"]),
   )
 }
+
+// Generated results use few names, so that the two versions often overlap.
+pub type Query = chef | driver
+pub type Job = baker | cook | pilot
+
+// Ranks each query's jobs in the order that they first appear.
+pub fn hits_of(found: [(Query, Job)]) -> List<Hit> {
+  Query.all.flat_map(query => {
+    jobs = Set.of(found.filter(each => each.0 == query).map(each => each.1)).keys()
+    ranked(query.name, jobs.map(job => job.name))
+  })
+}

@@ -1,5 +1,5 @@
 import system { FakeDisk }
-import ./samples { small_study }
+import ./samples { Job, Query, hits_of, small_study, study_of }
 import ./study { Study }
 
 with Fs, Disk, FileInfo, FileControl = FakeDisk.new()
@@ -72,4 +72,19 @@ test "k goes on to decide the open queries" {
   expect screen_after("30k").contains("Golfer") and not screen_after("30k").contains("margin")
   expect not screen_after("30k03").contains("keep rating")
   expect screen_after("30k03\r").contains(each("got worse: 1 of 2", "-9  driver"))
+}
+
+test "until the result, every screen is the same if the versions change places" (
+  first: List<(Query, Job)>,
+  second: List<(Query, Job)>,
+  choices: [u8; 12],
+) {
+  keys = ["0", "1", "2", "3", "u", "k"]
+  var desk = Desk.new(study_of(hits_of(first), hits_of(second)))
+  var swapped = Desk.new(study_of(hits_of(second), hits_of(first)))
+  expect desk.press("").runs() == swapped.press("").runs()
+  for choice in choices {
+    key = keys[choice % keys.size]
+    expect desk.press(key).runs() == swapped.press(key).runs()
+  }
 }
