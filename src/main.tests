@@ -116,3 +116,20 @@ test "it says so if there's no terminal" with scenarios {
     expect refused.exit_code == 1 and refused.stderr.contains("can't use the terminal")
   })
 }
+
+test "whatever fails, a rating that the screen accepted is kept" with scenarios {
+  with_tool(() => {
+    process = start_judging()
+    press(process, "3", "Clerk")
+    simulate(() => {
+      process.type_text("0")
+      scenarios.wait(1s)
+    })
+
+    was_accepted = process.terminal_output().contains("settled.")
+    scenarios.power_loss()
+    after = run_command("report s").stdout
+    expect after.contains("Pairs rated: 2 of 4")
+      or (not was_accepted and after.contains("Pairs rated: 1 of 4"))
+  })
+}
