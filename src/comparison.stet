@@ -33,12 +33,7 @@ fn add_version(edit swings: Map<Pair, Int>, hits: [Hit], deepest: Int, sign: Int
     total(swings, final) == total(old swings, final) + sign * final_score(hits, deepest, final)
   }
 
-  for at, hit in hits {
-    invariant every final: Ratings {
-      total(swings, final)
-        == total(old swings, final) + sign * final_score(hits[..at], deepest, final)
-    }
-
+  for hit in hits {
     add_swing(edit swings, hit.pair, sign * weight(hit.position, deepest))
   }
 }
