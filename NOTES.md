@@ -4,7 +4,8 @@
 - **Should the reviewer see the best and worst final difference?** If it named the versions, the way
   that it moved after a key would show who supplied the listing. So the screen gives it for "the
   leader", unnamed. A reviewer can still tell that the last rating helped or hurt the leader, so
-  whoever has read an unfinished `report`, which shows who leads, shouldn't do the rating.
+  whoever has read an unfinished `report`, which shows who leads, shouldn't do the rating. A report's
+  ranges for each query could also give hints to someone who goes on rating after seeing them.
 - **Is a version that can no longer lose, but can still tie, the winner?** Taken as no. The questions
   go on until it's sure to finish ahead, or the score is sure to be a tie.
 - **What about a query that's still undecided when the winner is settled?** It's reported apart, as

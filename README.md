@@ -52,19 +52,19 @@ The verdict is about these queries and your ratings. It isn't a test of statisti
 ## What's proved
 These hold for any results and ratings, once they've been read from the files.
 - However the rest is rated, the difference stays within the best and worst, a declared winner has
-  the higher score, and a declared tie stays one. The result is offered only when one of those is
-  declared, and as soon as it is, unless you've chosen to keep rating.
+  the higher score, and a declared tie stays one. A sitting offers the result only when one of those
+  is declared.
 - A higher position has more weight, and a pair's one rating counts for both versions.
 - The queue picks an unrated pair whose weight differs most between the versions, and never one that
   both place alike. It doesn't run out while the winner is open.
 - A query that's classed as worse is worse however the rest is rated, and any that could end up
   worse is classed as worse or as maybe worse.
-- A change to the ratings takes effect only if its save succeeded.
+- The step that changes the ratings takes effect only if its save succeeded.
 
 ## What's only tested
 - Blindness. Generated sittings are played twice, with the versions swapped, and every screen before
   the result has to match. Only the formula for the leader's margin is proved to treat both alike.
-- That no question is asked once the winner can't change, and that the report's words follow the
+- That the questions stop as soon as the winner can't change, and that the report's words follow the
   verdicts. Both are compared with trying every rating of small studies.
 - Reading the files, the keys, undo, and which queries `k` asks about.
 - That an accepted rating survives a kill, a power cut or a failing disk, in simulation, and that a

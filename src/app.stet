@@ -26,6 +26,8 @@ pub type App {
   pub readonly rated_now: List<Pair> = [],
   pub readonly stage: Stage,
 }
+  // Whatever has been rated or undone, the questions go on while the winner is open.
+  claim @stage is :asking(_) or score.bounds(@material.stakes, @given).verdict() is not :open
 
 pub fn App.new(take folder: Path, take material: Study, take given: Ratings) -> App {
   stage = blind_stage(material, given, :winner)
