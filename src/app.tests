@@ -1,6 +1,6 @@
 import io
 import system { FakeDisk }
-import ./ranking { Hit }
+import ./model { possible_differences }
 import ./samples { Job, Query, hits_of, ranked, small_study, study_of }
 
 with Fs, Disk, FileInfo, FileControl = FakeDisk.new()
@@ -81,31 +81,6 @@ test "rating on skips the queries that are already decided" {
   expect app.asks_about("Pilot")
   app.undo()
   expect app.asks_about("Chef")
-}
-
-// A slow model that shares nothing with the program. It tries every rating of every unrated pair,
-// and returns each final difference that can result.
-fn possible_differences(
-  old_hits: [Hit],
-  new_hits: [Hit],
-  deepest: Int,
-  given: Ratings,
-) -> List<Int> {
-  all_hits = old_hits + new_hits
-  unrated = all_hits.first_where(hit => not given.has(hit.pair))
-    else return [model_score(new_hits, deepest, given) - model_score(old_hits, deepest, given)]
-
-  var differences = List<Int>(), tried = copy given
-  for rating in 0..=3 {
-    tried[unrated.pair] = rating
-    differences += possible_differences(old_hits, new_hits, deepest, tried)
-  }
-
-  differences
-}
-
-fn model_score(hits: [Hit], deepest: Int, given: Ratings) -> Int {
-  hits.sum(hit => [1, 4, 9][deepest - hit.position] * given[hit.pair])
 }
 
 test "at every step, a sitting agrees with trying every remaining rating" (

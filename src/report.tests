@@ -1,4 +1,8 @@
+import random
+import ./comparison { compare }
+import ./model { Model }
 import ./ratings { Pair, Rating }
+import ./samples { random_hits, random_ratings }
 
 // Each row is a query, the swing of one of its listings, and that listing's rating.
 fn report_on(rows: [(Str, Int, Rating?)]) -> Text {
@@ -49,4 +53,14 @@ test "it says so if nothing got worse" {
 
 test "a query can't send codes to the terminal" {
   expect not report_on([("\x1b[2J", -1, 1)]).contains("\x1b")
+}
+
+test "every line and range agrees with trying every remaining rating" (seed: u64) {
+  var rng = random.new(seed)
+  old_hits = random_hits(edit rng, 4, 4)
+  new_hits = random_hits(edit rng, 4, 4)
+  given = random_ratings(edit rng, 4, 4)
+
+  lines = write(compare(old_hits, new_hits), given).lines().filter(line => not line.is_blank())
+  expect lines.map(line => "{line.trim()}") == Model { old_hits, new_hits, given }.report_lines()
 }

@@ -1,7 +1,8 @@
 // Studies that the other tests share.
+import random
 import ./comparison { compare }
 import ./ranking { Hit }
-import ./ratings { Pair }
+import ./ratings { Pair, Ratings }
 import ./study { Listing, Study }
 
 pub fn ranked(query: Str, listings: [Str]) -> List<Hit> {
@@ -38,4 +39,33 @@ pub fn hits_of(found: [(Query, Job)]) -> List<Hit> {
     jobs = Set.of(found.filter(each => each.0 == query).map(each => each.1)).keys()
     ranked(query.name, jobs.map(job => job.name))
   })
+}
+
+fn pair_of(query: Int, job: Int) -> Pair { Pair { query: "query {query}", listing: "job {job}" } }
+
+// Each query finds some of the jobs, or none of them. The rows are in no order, as in a file.
+pub fn random_hits(edit rng: random.Rng, query_count: Size, job_count: Size) -> List<Hit> {
+  var hits = List<Hit>(), jobs = List.filled_by(job_count, job => job)
+  for query in 0..query_count {
+    rng.shuffle(edit jobs)
+    for above, job in jobs.first_items(rng.below(job_count + 1)) {
+      hits.push(Hit { pair: pair_of(query, job), position: above + 1 })
+    }
+  }
+
+  rng.shuffle(edit hits)
+  hits
+}
+
+// Rates none, some or all of the pairs, whether or not a version finds them.
+pub fn random_ratings(edit rng: random.Rng, query_count: Size, job_count: Size) -> Ratings {
+  quarters_rated = rng.below(5)
+  var given = Ratings()
+  for query in 0..query_count {
+    for job in 0..job_count {
+      if rng.below(4) < quarters_rated { given[pair_of(query, job)] = rng.below(4) }
+    }
+  }
+
+  given
 }

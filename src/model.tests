@@ -1,0 +1,95 @@
+// A slow model that shares no logic with the program. It finds what can still happen by trying
+// every rating, so it suits queries with up to four listings.
+import ./ranking { Hit }
+import ./ratings { Ratings }
+
+// Tries every rating of every unrated pair, and returns each final difference that can result.
+pub fn possible_differences(
+  old_hits: [Hit],
+  new_hits: [Hit],
+  deepest: Int,
+  given: Ratings,
+) -> List<Int> {
+  all_hits = old_hits + new_hits
+  unrated = all_hits.first_where(hit => not given.has(hit.pair))
+    else return [model_score(new_hits, deepest, given) - model_score(old_hits, deepest, given)]
+
+  var differences = List<Int>(), tried = copy given
+  for rating in 0..=3 {
+    tried[unrated.pair] = rating
+    differences += possible_differences(old_hits, new_hits, deepest, tried)
+  }
+
+  differences
+}
+
+fn model_score(hits: [Hit], deepest: Int, given: Ratings) -> Int {
+  hits.sum(hit => [1, 4, 9, 16][deepest - hit.position] * given[hit.pair])
+}
+
+pub data Model { old_hits: List<Hit>, new_hits: List<Hit>, given: Ratings }
+
+// The least and the most that the new version can gain on one query.
+data Range { query: Text, least: Int, most: Int }
+
+fn Model.hits(self) -> List<Hit> { @old_hits + @new_hits }
+
+fn Model.deepest(self) -> Int { @hits().map(hit => hit.position).max() else 0 }
+
+fn Model.ranges(self) -> List<Range> {
+  Set.of(@hits().map(hit => hit.pair.query)).keys().map(query => {
+    possible = possible_differences(
+      @old_hits.filter(hit => hit.pair.query == query),
+      @new_hits.filter(hit => hit.pair.query == query),
+      @deepest(),
+      @given,
+    ).sorted()
+    Range { query, least: possible[0], most: possible[possible.size - 1] }
+  })
+}
+
+// Queries share no pair, so each can reach its extreme whatever the others do.
+fn overall(ranges: [Range]) -> (Int, Int) {
+  (ranges.sum(range => range.least), ranges.sum(range => range.most))
+}
+
+fn with_sign(points: Int) -> Text {
+  if points > 0 { "+{points}" } else { "{points}" }
+}
+
+fn in_words(least: Int, most: Int) -> Text {
+  if least == most { with_sign(least) } else { "{with_sign(least)} to {with_sign(most)}" }
+}
+
+// Returns the report without its indents and blank lines.
+pub fn Model.report_lines(self) -> List<Text> {
+  ranges = @ranges().sorted_by(range => (range.least, range.most, range.query[..]))
+  (least, most) = overall(ranges)
+  headline = match (least.sign(), most.sign()) {
+    (1, 1) => "The new search did better."
+    (-1, -1) => "The old search did better."
+    (0, 0) => "The two searches tied."
+    else => "The winner isn't settled yet."
+  }
+
+  pairs = Set.of(@hits().map(hit => hit.pair))
+  var lines: List<Text> = [
+    headline,
+    "Final difference, new minus old: {in_words(least, most)}",
+    "Pairs rated: {pairs.count(pair => @given.has(pair))} of {pairs.size}",
+  ]
+
+  worse = ranges.filter(range => range.most < 0)
+  lines += section("Queries that got worse", worse, ranges.size)
+  doubtful = ranges.filter(range => range.least < 0 <= range.most)
+  if not doubtful.is_empty() {
+    lines += section("Queries that may be worse, and need more ratings", doubtful, ranges.size)
+  }
+
+  lines
+}
+
+fn section(title: Str, ranges: [Range], query_count: Size) -> List<Text> {
+  ["{title}: {ranges.size} of {query_count}"]
+    + ranges.map(range => "{in_words(range.least, range.most)}  {range.query}")
+}
