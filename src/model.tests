@@ -1,7 +1,7 @@
 // A slow model that shares no logic with the program. It finds what can still happen by trying
 // every rating, so it suits queries with up to four listings.
 import ./ranking { Hit }
-import ./ratings { Ratings }
+import ./ratings { Pair, Rating, Ratings }
 
 // Tries every rating of every unrated pair, and returns each final difference that can result.
 pub fn possible_differences(
@@ -27,7 +27,14 @@ fn model_score(hits: [Hit], deepest: Int, given: Ratings) -> Int {
   hits.sum(hit => [1, 4, 9, 16][deepest - hit.position] * given[hit.pair])
 }
 
-pub data Model { old_hits: List<Hit>, new_hits: List<Hit>, given: Ratings }
+pub data Model {
+  old_hits: List<Hit>,
+  new_hits: List<Hit>,
+  given: Ratings,
+  rated_now: List<Pair> = [],
+  keeps_rating: Bool = false,
+  has_seen_result: Bool = false,
+}
 
 // The least and the most that the new version can gain on one query.
 data Range { query: Text, least: Int, most: Int }
@@ -92,4 +99,61 @@ pub fn Model.report_lines(self) -> List<Text> {
 fn section(title: Str, ranges: [Range], query_count: Size) -> List<Text> {
   ["{title}: {ranges.size} of {query_count}"]
     + ranges.map(range => "{in_words(range.least, range.most)}  {range.query}")
+}
+
+fn Model.weight_in(self, hits: [Hit], pair: Pair) -> Int {
+  hit = hits.first_where(hit => hit.pair == pair) else return 0
+  [1, 4, 9, 16][@deepest() - hit.position]
+}
+
+fn Model.moved(self, pair: Pair) -> Int {
+  (@weight_in(@new_hits, pair) - @weight_in(@old_hits, pair)).abs()
+}
+
+// What a screen has to say. `pair` is the one that it asks about.
+pub data Screen { pair: Pair?, phrases: List<Text>, undecided: Size = 0 }
+
+// Asks about the unrated pair of these queries that moved most.
+fn Model.ask(self, ranges: [Range], progress: Str) -> Screen {
+  waiting = Set.of(@hits().map(hit => hit.pair))
+    .keys()
+    .filter(pair => ranges.any(range => range.query == pair.query))
+    .filter(pair => @moved(pair) > 0 and not @given.has(pair))
+    .sorted_by(pair => (-@moved(pair), pair.query[..], pair.listing[..]))
+  pair = waiting[0]
+  Screen { pair, phrases: [pair.query, pair.listing, progress, "At most {waiting.size} question"] }
+}
+
+pub fn Model.screen(self) -> Screen {
+  if @has_seen_result { return Screen { pair: none, phrases: @report_lines() } }
+
+  ranges = @ranges()
+  (least, most) = overall(ranges)
+  if least.sign() != most.sign() {
+    (worst, best) = if least + most >= 0 { (least, most) } else { (-most, -least) }
+    return @ask(ranges, "margin: {with_sign(worst)} at worst, {with_sign(best)} at best")
+  }
+
+  undecided = ranges.filter(range => range.least.sign() != range.most.sign())
+  if undecided.is_empty() { return Screen { pair: none, phrases: ["It's settled."] } }
+
+  count = " {undecided.size.with_noun("query is", "queries are")} still undecided."
+  if @keeps_rating { return @ask(undecided, count) }
+  Screen { pair: none, phrases: ["It's settled.", count], undecided: undecided.size }
+}
+
+pub fn Model.press(edit self, key: Str, can_save: Bool) {
+  if @has_seen_result { return }
+
+  shown = @screen()
+  match key {
+    "0" | "1" | "2" | "3" => if can_save and shown.pair is some(pair) {
+      @given[pair] = Rating(key[0] - '0')
+      @rated_now.push(pair)
+    }
+    "u" => if can_save and @rated_now.pop() is some(pair) { @given.swap_remove(pair) }
+    "k" => if shown.undecided > 0 { @keeps_rating = true }
+    "\r" => @has_seen_result = shown.pair is none
+    else => {}
+  }
 }

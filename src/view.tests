@@ -1,5 +1,8 @@
+import random
 import system { FakeDisk }
-import ./samples { Job, Query, hits_of, small_study, study_of }
+import ./model { Model }
+import ./samples { Job, Query, hits_of, random_hits, random_ratings, small_study, study_of }
+import ./saved
 import ./study { Study }
 
 with Fs, Disk, FileInfo, FileControl = FakeDisk.new()
@@ -16,6 +19,11 @@ fn Desk.press(edit self, keys: Str) -> tui.Frame {
   @session.render((edit provider) => with ui.View = edit provider {
     show(edit @sitting, edit @warning)
   })
+}
+
+// Starts a sitting from the ratings that are saved in the folder.
+fn Desk.resume(folder: Path, take material: Study) -> Desk {
+  Desk { sitting: App.new(folder, material, saved.load(folder)), session: ui.Session.new((80, 24)) }
 }
 
 fn screen_after(keys: Str) -> Text {
@@ -87,4 +95,53 @@ test "until the result, every screen is the same if the versions change places" 
     key = keys[choice % keys.size]
     expect desk.press(key).runs() == swapped.press(key).runs()
   }
+}
+
+type Step = press(key: Text, can_save: Bool) | restart
+
+// Most steps are ratings, so that sittings get as far as `k` and the result.
+fn random_step(edit rng: random.Rng) -> Step {
+  if rng.below(15) == 0 { return :restart }
+  keys = "00112233uukkk\r\r4".chars.list()
+  :press("{keys[rng.below(keys.size)]}", can_save: rng.below(6) > 0)
+}
+
+fn set_disk(can_save: Bool) {
+  Fs.free_bytes = if can_save { 1_000_000 } else { 0 }
+}
+
+test "whatever is pressed, the screen and the saved ratings agree with the model" (seed: u64) {
+  var rng = random.new(seed)
+  old_hits = random_hits(edit rng, 4, 3)
+  new_hits = random_hits(edit rng, 4, 3)
+  var expected = Model { old_hits, new_hits, given: random_ratings(edit rng, 2, 3) }
+  saved.save(".", expected.given)
+  var desk = Desk.resume(".", study_of(old_hits, new_hits))
+  for _ in 0..30 {
+    match random_step(edit rng) {
+      :press(key, can_save) => {
+        set_disk(can_save)
+        _ = desk.press(key)
+        expected.press(key, can_save)
+      }
+      :restart => {
+        desk = Desk.resume(".", study_of(old_hits, new_hits))
+        expected = Model { old_hits, new_hits, given: expected.given }
+      }
+    }
+
+    screen = desk.press("").text()
+    for phrase in expected.screen().phrases { expect screen.contains(phrase) }
+    expect screen.contains(" {expected.rated_now.size} rated this sitting")
+    expect saved.load(".") == expected.given
+  }
+}
+
+test "rating on to the end leaves no query that may be worse" (seed: u64) {
+  var rng = random.new(seed)
+  var desk = Desk.new(study_of(random_hits(edit rng, 6, 6), random_hits(edit rng, 6, 6)))
+  for _ in 0..36 { _ = desk.press("k{rng.below(4)}") }
+
+  screen = desk.press("\r").text()
+  expect screen.contains("Queries that got worse") and not screen.contains("may be worse")
 }
