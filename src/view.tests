@@ -1,6 +1,7 @@
 import random
 import system { FakeDisk }
 import ./model { Model }
+import ./ratings { Ratings }
 import ./samples { Job, Query, hits_of, random_hits, random_ratings, small_study, study_of }
 import ./saved
 import ./study { Study }
@@ -21,9 +22,9 @@ fn Desk.press(edit self, keys: Str) -> tui.Frame {
   })
 }
 
-// Starts a sitting from the ratings that are saved in the folder.
-fn Desk.resume(folder: Path, take material: Study) -> Desk {
-  Desk { sitting: App.new(folder, material, saved.load(folder)), session: ui.Session.new((80, 24)) }
+// Starts a sitting from the saved ratings.
+fn Desk.resume(take material: Study) -> Desk {
+  Desk { sitting: App.new(".", material, saved.load(".")), session: ui.Session.new((80, 24)) }
 }
 
 fn screen_after(keys: Str) -> Text {
@@ -110,24 +111,30 @@ fn set_disk(can_save: Bool) {
   Fs.free_bytes = if can_save { 1_000_000 } else { 0 }
 }
 
+fn Desk.perform(edit self, step: Step, material: Study) {
+  match step {
+    :press(key, can_save) => {
+      set_disk(can_save)
+      _ = @press(key)
+    }
+    :restart => self = Desk.resume(material)
+  }
+}
+
 test "whatever is pressed, the screen and the saved ratings agree with the model" (seed: u64) {
   var rng = random.new(seed)
   old_hits = random_hits(edit rng, 4, 3)
   new_hits = random_hits(edit rng, 4, 3)
   var expected = Model { old_hits, new_hits, given: random_ratings(edit rng, 2, 3) }
   saved.save(".", expected.given)
-  var desk = Desk.resume(".", study_of(old_hits, new_hits))
+  material = study_of(old_hits, new_hits)
+  var desk = Desk.resume(material)
   for _ in 0..30 {
-    match random_step(edit rng) {
-      :press(key, can_save) => {
-        set_disk(can_save)
-        _ = desk.press(key)
-        expected.press(key, can_save)
-      }
-      :restart => {
-        desk = Desk.resume(".", study_of(old_hits, new_hits))
-        expected = Model { old_hits, new_hits, given: expected.given }
-      }
+    step = random_step(edit rng)
+    desk.perform(step, material)
+    match step {
+      :press(key, can_save) => expected.press(key, can_save)
+      :restart => expected = Model { old_hits, new_hits, given: expected.given }
     }
 
     screen = desk.press("").text()
@@ -144,4 +151,29 @@ test "rating on to the end leaves no query that may be worse" (seed: u64) {
 
   screen = desk.press("\r").text()
   expect screen.contains("Queries that got worse") and not screen.contains("may be worse")
+}
+
+test "a resumed sitting is blind too, whatever is pressed and whichever saves fail" (seed: u64) {
+  var rng = random.new(seed)
+  var first = random_hits(edit rng, 6, 8), second = random_hits(edit rng, 6, 8)
+  material = study_of(first, second)
+  rng.shuffle(edit first)
+  rng.shuffle(edit second)
+  swapped_material = study_of(second, first)
+
+  earlier = random_ratings(edit rng, 6, 8)
+  steps = List.filled_by(40, _ => random_step(edit rng))
+  expect blind_screens(material, earlier, steps) == blind_screens(swapped_material, earlier, steps)
+}
+
+// Returns the first screen and the one after each step, with none in place of the result.
+fn blind_screens(material: Study, earlier: Ratings, steps: [Step]) -> List<List<List<Run>>?> {
+  set_disk(true)
+  saved.save(".", earlier)
+  var desk = Desk.resume(material)
+  ([Step.restart] + steps).map(step => {
+    desk.perform(step, material)
+    frame = desk.press("")
+    if desk.sitting.stage is :revealed(_) { none } else { frame.runs() }
+  })
 }
