@@ -18,7 +18,7 @@ const strong = Style { bold: true }
 const faint = Style { dim: true }
 const accent = Style { color: :cyan, bold: true }
 
-// `warning` says why the last change wasn't saved, and is empty if it was.
+// `warning` says why the last change wasn't saved. It's empty once the sitting has moved on.
 pub fn show(edit sitting: App, edit warning: Text) {
   ui.column(padding: (1, 0), () => {
     ui.row(gap: 2, () => {
@@ -47,12 +47,14 @@ fn handle_keys(edit sitting: App, edit warning: Text) {
 
   if sitting.stage is :settled(_) and ui.is_pressed(:enter, help: "see the result") {
     sitting.show_result()
+    warning.clear()
   }
 
   if sitting.stage is :settled(open)
       and open > 0
       and ui.is_pressed(:char('k'), help: "keep rating") {
     sitting.keep_rating()
+    warning.clear()
   }
 
   if sitting.can_undo() and ui.is_pressed(:char('u'), help: "undo") {

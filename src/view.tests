@@ -62,6 +62,16 @@ test "a failed save shows a warning, until the key works" {
   expect desk.press("3").text() == screen_after("3")
 }
 
+test "the warning about a failed undo doesn't follow the reviewer to another screen" {
+  key = each("k", "\r")
+  expected = screen_after("30{key}")
+  var desk = Desk.new(small_study())
+  _ = desk.press("30")
+  Fs.free_bytes = 0
+  expect desk.press("u").text().contains("Not saved")
+  expect desk.press(key).text() == expected
+}
+
 test "a long description scrolls on a small screen, and the next starts at its top" {
   var material = small_study()
   for id in ["Chef", "Clerk"] {
