@@ -29,7 +29,34 @@ pub type App {
   // Whatever has been rated or undone, the questions go on while the winner is open.
   claim @stage is :asking(_) or score.bounds(@material.stakes, @given).verdict() is not :open
 
+  // The screen is never out of date.
+  claim match @stage {
+    :revealed(text) => text == report.write(@material.stakes, @given)
+    else => @stage == blind_stage(@material, @given, @goal)
+  }
+
+  // No pair is asked about twice, and each rating of this sitting is still there.
+  claim if @stage is :asking(question) { not @given.has(question.pair) }
+  claim every pair in @rated_now { @given.has(pair) }
+  claim @rated_now.all_distinct(pair => pair)
+
+  // A sitting keeps to its study, and once the result has been seen, nothing changes.
+  claim every method {
+    identical(@material, old @material) and identical(@folder, old @folder)
+  }
+  claim every method {
+    if (old @stage) is :revealed(_) { identical(self, old self) }
+  }
+
+// Says that the two differ in no rating but that of `pair`.
+spec fn agree_except(one: Ratings, other: Ratings, pair: Pair) -> Bool {
+  every each: Pair { each == pair or one.get(each) == other.get(each) }
+}
+
 pub fn App.new(take folder: Path, take material: Study, take given: Ratings) -> App {
+  claim identical(result.material, material) and identical(result.given, given)
+  claim result.goal is :winner and result.rated_now.is_empty() and result.stage is not :revealed(_)
+
   stage = blind_stage(material, given, :winner)
   App { folder, material, given, stage }
 }
@@ -39,6 +66,8 @@ fn blind_stage(material: Study, given: Ratings, goal: Goal) -> Stage {
   spec is_settled = score.bounds(material.stakes, given).is_settled()
   claim if not is_settled { result is :asking(_) }
   claim if is_settled and goal is :winner { result is :settled(_) }
+  claim result is not :revealed(_)
+  claim if result is :asking(question) { not given.has(question.pair) }
 
   overall = score.bounds(material.stakes, given)
   if not overall.is_settled() {
@@ -61,36 +90,67 @@ fn ask(listings: Listings, stakes: [Stake], given: Ratings, progress: Progress) 
 }
 
 // The only way that the ratings change.
-fn App.commit(edit self, take changed: Ratings) {
+fn App.commit(edit self, take changed: Ratings, take rated_now: List<Pair>) {
+  proved require @stage is not :revealed(_)
+  proved require every pair in rated_now { changed.has(pair) }
+  proved require rated_now.all_distinct(pair => pair)
+
   claim if succeeds { saved.save(given: @given) returned _ }
   claim if fails { identical(self, old self) }
 
   saved.save(@folder, changed)
   @given = changed
+  @rated_now = rated_now
   @stage = blind_stage(@material, @given, @goal)
 }
 
 pub fn App.rate(edit self, rating: Rating) {
+  // The pair on the screen gets this rating, which is its first, and no other rating changes.
+  claim if succeeds and (old @stage) is :asking(question) {
+    @given.get(question.pair) == some(rating)
+      and not (old @given).has(question.pair)
+      and agree_except(@given, old @given, question.pair)
+      and @rated_now == old @rated_now + [question.pair]
+      and saved.save(folder: @folder, given: @given) returned _
+  }
+
+  claim if fails or (old @stage) is not :asking(_) { identical(self, old self) }
+  claim if fails { saved.save failed _ }
+
   :asking(question) = @stage else return
   pair = question.pair
   var changed = @given
   changed[pair] = rating
-  @commit(changed)
-  @rated_now.push(pair)
+  @commit(changed, @rated_now + [pair])
 }
 
 pub fn App.can_undo(self) -> Bool { not @rated_now.is_empty() and @stage is not :revealed(_) }
 
 pub fn App.undo(edit self) {
+  spec is_allowed = old @rated_now.size > 0 and (old @stage) is not :revealed(_)
+
+  // This sitting's latest rating is taken back, and no other rating changes.
+  claim if succeeds and is_allowed and (old @rated_now).last() is some(latest) {
+    not @given.has(latest)
+      and agree_except(@given, old @given, latest)
+      and @rated_now + [latest] == old @rated_now
+      and saved.save(folder: @folder, given: @given) returned _
+  }
+
+  claim if fails or not is_allowed { identical(self, old self) }
+  claim if fails { saved.save failed _ }
+
   if not @can_undo() { return }
   last = @rated_now.size - 1
   var changed = @given
   _ = changed.swap_remove(@rated_now[last])
-  @commit(changed)
-  @rated_now.truncate(last)
+  @commit(changed, @rated_now[..last])
 }
 
 pub fn App.keep_rating(edit self) {
+  claim identical(self, App { ..old self, goal: @goal, stage: @stage })
+  claim @goal == if (old @stage) is :settled(_) { :every_query } else { old @goal }
+
   if @stage is not :settled(_) { return }
   @goal = :every_query
   @stage = blind_stage(@material, @given, @goal)
@@ -99,5 +159,8 @@ pub fn App.keep_rating(edit self) {
 // There's no way back from here, because watching the result change would show which version a
 // rating helped.
 pub fn App.show_result(edit self) {
+  claim identical(self, App { ..old self, stage: @stage })
+  claim if (old @stage) is :settled(_) { @stage is :revealed(_) } else { @stage == old @stage }
+
   if @stage is :settled(_) { @stage = :revealed(report.write(@material.stakes, @given)) }
 }
