@@ -1,6 +1,6 @@
 // The difference between the two versions' scores, and when its sign is settled. A difference is
 // always the new version's score less the old one's.
-import ./ratings { Pair, Ratings, can_become, top_rating }
+import ./ratings { Pair, Rating, Ratings, can_become, top_rating }
 
 // What rides on one pair. Each point of its rating adds `swing` to the difference.
 pub data Stake { pair: Pair, swing: Int }
@@ -13,6 +13,31 @@ pub type Verdict = new_wins | old_wins | tie | open
 // The difference when the rating is over. A pair that `final` leaves out counts as rated 0.
 pub spec fn difference(stakes: [Stake], final: Ratings) -> Int {
   stakes.sum(stake => stake.swing * (final.get(stake.pair) else 0))
+}
+
+// The rating that a pair has, or else the one that most helps the new version (`toward` is 1) or
+// the old one (-1).
+spec fn extreme_rating(stake: Stake, so_far: Ratings, toward: Int) -> Rating {
+  so_far.get(stake.pair) else if stake.swing.sign() == toward { 3 } else { 0 }
+}
+
+pub spec fn lowest(stakes: [Stake], so_far: Ratings) -> Int {
+  stakes.sum(stake => stake.swing * extreme_rating(stake, so_far, -1))
+}
+
+pub spec fn highest(stakes: [Stake], so_far: Ratings) -> Int {
+  stakes.sum(stake => stake.swing * extreme_rating(stake, so_far, 1))
+}
+
+// Says whether the remaining ratings decide who is ahead.
+pub spec fn is_open(stakes: [Stake], so_far: Ratings) -> Bool {
+  lowest(stakes, so_far).sign() != highest(stakes, so_far).sign()
+}
+
+pub spec fn has_each_pair_once(stakes: [Stake]) -> Bool {
+  every i in 0..stakes.size {
+    every j in 0..i { stakes[i].pair != stakes[j].pair }
+  }
 }
 
 fn Stake.worst(self, so_far: Ratings) -> Int {
@@ -32,6 +57,9 @@ pub fn bounds(stakes: [Stake], so_far: Ratings) -> Bounds {
   // They're only as far apart as the unrated pairs can move the difference.
   claim result.best - result.worst
     == stakes.sum(stake => if so_far.has(stake.pair) { 0 } else { 3 * stake.swing.abs() })
+
+  claim result.worst == lowest(stakes, so_far) and result.best == highest(stakes, so_far)
+  claim result.is_settled() == not is_open(stakes, so_far)
 
   var worst = 0, best = 0
   for stake in stakes {
@@ -62,4 +90,41 @@ pub proof fn leader_is_anonymous(one: Bounds, swapped: Bounds) {
   require swapped.worst == -one.best and swapped.best == -one.worst
 
   claim one.for_leader() == swapped.for_leader()
+}
+
+// Rates the rest so as to help one version most. Only the proof below calls this.
+fn rate_the_rest(stakes: [Stake], so_far: Ratings, toward: Int) -> Ratings {
+  proved require has_each_pair_once(stakes)
+
+  claim can_become(so_far, result)
+  claim every stake in stakes {
+    result.get(stake.pair) == some(extreme_rating(stake, so_far, toward))
+  }
+
+  var final = copy so_far
+  for at, stake in stakes {
+    invariant can_become(so_far, final)
+    invariant every done in stakes[..at] {
+      final.get(done.pair) == some(extreme_rating(done, so_far, toward))
+    }
+
+    if not so_far.has(stake.pair) {
+      final[stake.pair] = if stake.swing.sign() == toward { top_rating } else { 0 }
+    }
+  }
+
+  final
+}
+
+// Some ratings reach each bound. So a verdict is open only if two ways to finish really disagree,
+// and no question is asked after the winner can't change.
+pub proof fn bounds_are_reached(stakes: [Stake], so_far: Ratings) {
+  require has_each_pair_once(stakes)
+
+  spec for_old = rate_the_rest(stakes, so_far, -1)
+  spec for_new = rate_the_rest(stakes, so_far, 1)
+  claim can_become(so_far, for_old) and difference(stakes, for_old) == bounds(stakes, so_far).worst
+  claim can_become(so_far, for_new) and difference(stakes, for_new) == bounds(stakes, so_far).best
+  claim bounds(stakes, so_far).is_settled()
+    == (difference(stakes, for_old).sign() == difference(stakes, for_new).sign())
 }
