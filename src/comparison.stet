@@ -1,7 +1,7 @@
 // Sets the two versions' results side by side.
-import ./ranking { Hit, depth, final_score, weight }
+import ./ranking { Hit, depth, final_score, weight, weight_given }
 import ./ratings { Pair, Ratings, can_become }
-import ./score { Stake, difference }
+import ./score { Stake, difference, has_each_pair_once }
 
 // Returns one stake for each pair that either version found.
 pub fn compare(old_hits: [Hit], new_hits: [Hit]) -> List<Stake> {
@@ -11,8 +11,15 @@ pub fn compare(old_hits: [Hit], new_hits: [Hit]) -> List<Stake> {
       == final_score(new_hits, bottom, final) - final_score(old_hits, bottom, final)
   }
 
-  claim every i in 0..result.size {
-    every j in 0..i { result[i].pair != result[j].pair }
+  claim has_each_pair_once(result)
+  claim every pair: Pair {
+    result.any(stake => stake.pair == pair) == (finds(old_hits, pair) or finds(new_hits, pair))
+  }
+
+  // A swing is how much more weight the new version gives the pair.
+  claim every stake in result {
+    stake.swing
+      == weight_given(new_hits, bottom, stake.pair) - weight_given(old_hits, bottom, stake.pair)
   }
 
   deepest = max(depth(old_hits), depth(new_hits))
@@ -20,6 +27,10 @@ pub fn compare(old_hits: [Hit], new_hits: [Hit]) -> List<Stake> {
   add_version(edit swings, new_hits, deepest, sign: 1)
   add_version(edit swings, old_hits, deepest, sign: -1)
   swings.entry_list().map(entry => Stake { pair: entry.key, swing: entry.value })
+}
+
+pub spec fn finds(hits: [Hit], pair: Pair) -> Bool {
+  any hit in hits { hit.pair == pair }
 }
 
 spec fn total(swings: Map<Pair, Int>, final: Ratings) -> Int {
@@ -31,6 +42,15 @@ fn add_version(edit swings: Map<Pair, Int>, hits: [Hit], deepest: Int, sign: Int
 
   claim every final: Ratings {
     total(swings, final) == total(old swings, final) + sign * final_score(hits, deepest, final)
+  }
+
+  claim every pair: Pair {
+    swings.has(pair) == ((old swings).has(pair) or finds(hits, pair))
+  }
+
+  claim every pair: Pair {
+    (swings.get(pair) else 0)
+      == ((old swings).get(pair) else 0) + sign * weight_given(hits, deepest, pair)
   }
 
   for hit in hits {

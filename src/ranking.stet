@@ -32,6 +32,11 @@ pub spec fn exact_weight(position: Int, deepest: Int) -> Int {
   (deepest + 1 - position) * (deepest + 1 - position)
 }
 
+// The weight that a version gives a pair, which is 0 if it didn't find it.
+pub spec fn weight_given(hits: [Hit], deepest: Int, pair: Pair) -> Int {
+  hits.sum(hit => if hit.pair == pair { exact_weight(hit.position, deepest) } else { 0 })
+}
+
 // A version's score when the rating is over. A pair that `final` leaves out counts as rated 0.
 pub spec fn final_score(hits: [Hit], deepest: Int, final: Ratings) -> Int {
   hits.sum(hit => exact_weight(hit.position, deepest) * (final.get(hit.pair) else 0))

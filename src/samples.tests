@@ -1,6 +1,5 @@
 // Studies that the other tests share.
 import random
-import ./comparison { compare }
 import ./ranking { Hit }
 import ./ratings { Pair, Ratings }
 import ./study { Listing, Study }
@@ -13,19 +12,17 @@ pub fn ranked(query: Str, listings: [Str]) -> List<Hit> {
 }
 
 // A listing's id is also its title.
-pub fn study_of(old_hits: [Hit], new_hits: [Hit]) -> Study {
+pub fn study_of(old_hits: [Hit], new_hits: [Hit], description: Text? = none) -> Study {
   ids = (old_hits + new_hits).map(hit => hit.pair.listing)
-  Study {
-    listings: Map.of(ids, id => (id, Listing { id, title: id })),
-    stakes: compare(old_hits, new_hits),
-  }
+  Study.new(Map.of(ids, id => (id, Listing { id, title: id, description })), old_hits, new_hits)
 }
 
 // The questions are Chef (+4), Clerk (-4), Golfer (+3) and Trucker (-3), in that order.
-pub fn small_study() -> Study {
+pub fn small_study(description: Text? = none) -> Study {
   study_of(
     ranked("chef", ["Clerk"]) + ranked("driver", ["Trucker", "Golfer"]),
     ranked("chef", ["Chef"]) + ranked("driver", ["Golfer", "Trucker"]),
+    description,
   )
 }
 

@@ -4,7 +4,7 @@ import io
 import ./comparison { compare }
 import ./ranking { Hit, Position }
 import ./ratings { Pair }
-import ./score { Stake }
+import ./score { Stake, has_each_pair_once }
 
 pub type Filled = Text where not it.is_blank(), "can't be blank"
 
@@ -25,7 +25,27 @@ ResultRow is csv.Csv
 
 pub type Listings = Map<Text, Listing>
 
-pub data Study { listings: Listings, stakes: List<Stake> }
+pub type Study { pub readonly listings: Listings, pub readonly stakes: List<Stake> }
+  claim is_filed_by_id(@listings)
+  claim every stake in @stakes { @listings.has(stake.pair.listing) }
+  claim has_each_pair_once(@stakes)
+
+pub spec fn is_filed_by_id(listings: Listings) -> Bool {
+  every id, listing in listings { listing.id == id }
+}
+
+spec fn has_listing_of_each(listings: Listings, hits: [Hit]) -> Bool {
+  every hit in hits { listings.has(hit.pair.listing) }
+}
+
+pub fn Study.new(take listings: Listings, old_hits: [Hit], new_hits: [Hit]) -> Study {
+  proved require is_filed_by_id(listings)
+  proved require has_listing_of_each(listings, old_hits) and has_listing_of_each(listings, new_hits)
+
+  claim identical(result.listings, listings) and result.stakes == compare(old_hits, new_hits)
+
+  Study { listings, stakes: compare(old_hits, new_hits) }
+}
 
 // A mistake in a file, in words for the person who has to mend it.
 type Mistake { reason: Text }
@@ -41,7 +61,7 @@ pub fn load(folder: Path) -> Study {
   listings = read_file(folder, "listings.csv", parse_listings)
   old_hits = read_file(folder, "old.csv", text => parse_results(text, listings))
   new_hits = read_file(folder, "new.csv", text => parse_results(text, listings))
-  Study { listings, stakes: compare(old_hits, new_hits) }
+  Study.new(listings, old_hits, new_hits)
 }
 
 fn read_file<T: Owned>(
@@ -62,6 +82,8 @@ fn read_file<T: Owned>(
 }
 
 fn parse_listings(text: Str) -> Listings {
+  claim if succeeds { is_filed_by_id(result) }
+
   var listings = Listings()
   for listing in csv.decode<Listing>(text, ',', cell_options) {
     if listings.has(listing.id) {
@@ -77,6 +99,8 @@ fn parse_listings(text: Str) -> Listings {
 // A broken export would hand the other version the win, so anything that isn't a whole ranking is
 // refused.
 fn parse_results(text: Str, listings: Listings) -> List<Hit> {
+  claim if succeeds { has_listing_of_each(listings, result) }
+
   hits = csv.decode<ResultRow>(text, ',', cell_options).map(row => Hit {
     pair: Pair { query: row.query, listing: row.listing },
     position: row.position,

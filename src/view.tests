@@ -73,11 +73,7 @@ test "the warning about a failed undo doesn't follow the reviewer to another scr
 }
 
 test "a long description scrolls on a small screen, and the next starts at its top" {
-  var material = small_study()
-  for id in ["Chef", "Clerk"] {
-    material.listings[id].description = "{"More.\r\n".repeat(40)}The end."
-  }
-
+  material = small_study(description: "{"More.\r\n".repeat(40)}The end.")
   var desk = Desk.new(material, (40, 20))
   first = desk.press("").text()
   expect first.contains("Great") and not first.contains("The end.") and not first.contains("More.?")
