@@ -66,6 +66,15 @@ fn blind_stage(material: Study, given: Ratings, goal: Goal) -> Stage {
   spec is_settled = score.bounds(material.stakes, given).is_settled()
   claim if not is_settled { result is :asking(_) }
   claim if is_settled and goal is :winner { result is :settled(_) }
+
+  // Rating on stops when no query is undecided, and no sooner.
+  spec are_all_decided = every query: Text {
+    not queries.is_undecided(material.stakes, query, given)
+  }
+
+  claim if is_settled and goal is :every_query { (result is :settled(_)) == are_all_decided }
+  claim if result is :settled(open) { (open == 0) == are_all_decided }
+
   claim result is not :revealed(_)
   claim if result is :asking(question) { not given.has(question.pair) }
 
@@ -76,7 +85,8 @@ fn blind_stage(material: Study, given: Ratings, goal: Goal) -> Stage {
 
   open = queries.undecided(material.stakes, given)
   if goal is :winner or open.is_empty() { return :settled(open.size) }
-  ask(material.listings, open.join([]), given, :open_queries(open.size))
+  open_stakes = material.stakes.filter(stake => open.has(stake.pair.query))
+  ask(material.listings, open_stakes, given, :open_queries(open.size))
 }
 
 fn ask(listings: Listings, stakes: [Stake], given: Ratings, progress: Progress) -> Stage {

@@ -1,11 +1,20 @@
 // How each query did by itself.
 import ./ratings { Ratings, can_become }
-import ./score { Bounds, Stake, bounds, difference }
+import ./score { Bounds, Stake, bounds, difference, is_open }
 
 pub data Finding { query: Text, change: Bounds }
 
+pub spec fn stakes_of(stakes: [Stake], query: Text) -> [Stake] {
+  stakes.filter(stake => stake.pair.query == query)
+}
+
 spec fn final_change(stakes: [Stake], query: Text, final: Ratings) -> Int {
-  difference(stakes.filter(stake => stake.pair.query == query), final)
+  difference(stakes_of(stakes, query), final)
+}
+
+// Says that a query isn't yet known to be better, worse or the same.
+pub spec fn is_undecided(stakes: [Stake], query: Text, so_far: Ratings) -> Bool {
+  is_open(stakes_of(stakes, query), so_far)
 }
 
 pub fn Finding.is_worse(self) -> Bool { @change.best < 0 }
@@ -22,15 +31,38 @@ pub fn findings(stakes: [Stake], so_far: Ratings) -> List<Finding> {
     finding.change == bounds(stakes.filter(stake => stake.pair.query == finding.query), so_far)
   }
 
+  claim every finding in result {
+    finding.change.is_settled() == not is_undecided(stakes, finding.query, so_far)
+  }
+
   by_query = stakes.group_by(stake => stake.pair.query).entry_list()
   by_query.map(group => Finding { query: group.key, change: bounds(group.value, so_far) })
 }
 
-// Returns the stakes of each query that isn't yet known to be better, worse or the same. Asking
-// only about those that may be worse would tell the reviewer which way their ratings had counted.
-pub fn undecided(stakes: [Stake], so_far: Ratings) -> List<List<Stake>> {
-  by_query = stakes.group_by(stake => stake.pair.query).values()
-  by_query.filter(group => not bounds(group, so_far).is_settled())
+// Asking only about the queries that may be worse would tell the reviewer which way their ratings
+// had counted, so this has those that may be better too.
+pub fn undecided(stakes: [Stake], so_far: Ratings) -> Set<Text> {
+  claim every query: Text { result.has(query) == is_undecided(stakes, query, so_far) }
+
+  all = findings(stakes, so_far)
+  prove every query: Text {
+    if is_undecided(stakes, query, so_far) {
+      any finding in all { finding.query == query }
+    }
+  } by {
+    prove stakes_of(stakes, query).size > 0
+    prove stakes_of(stakes, query)[0].pair.query == query
+    prove any stake in stakes { stake.pair.query == query }
+  }
+
+  open = all.filter(finding => not finding.change.is_settled())
+  prove every query: Text {
+    if is_undecided(stakes, query, so_far) {
+      any finding in open { finding.query == query }
+    }
+  }
+
+  Set.of(open.map(finding => finding.query))
 }
 
 // No query is blamed wrongly, and none that ends up worse goes unmentioned.
@@ -43,5 +75,16 @@ pub proof fn findings_stand(stakes: [Stake], so_far: Ratings, final: Ratings) {
     } else {
       not finding.is_worse()
     }
+  }
+}
+
+// Once no query is undecided, the ones that are classed as worse are exactly those that end up so.
+pub proof fn no_doubt_is_left(stakes: [Stake], so_far: Ratings, final: Ratings) {
+  require can_become(so_far, final)
+  require every query: Text { not is_undecided(stakes, query, so_far) }
+
+  claim every finding in findings(stakes, so_far) {
+    not finding.may_be_worse()
+      and finding.is_worse() == (final_change(stakes, finding.query, final) < 0)
   }
 }
