@@ -1,12 +1,12 @@
 // One sitting of a reviewer. The stakes are private here, so the screen can draw only what a Stage
 // holds, and that says nothing of either version until the result is revealed.
 import ./queries
-import ./questions
+import ./questions { is_next, is_worth_asking }
 import ./ratings { Pair, Rating, Ratings }
 import ./report
 import ./saved
-import ./score { Bounds, Stake }
-import ./study { Listing, Listings, Study }
+import ./score { Bounds, Stake, is_open }
+import ./study { Listing, Listings, Study, is_filed_by_id }
 
 // What the reviewer wants settled. The winner comes first in either case.
 type Goal = winner | every_query
@@ -35,6 +35,11 @@ pub type App {
     else => @stage == blind_stage(@material, @given, @goal)
   }
 
+  // The question is the next one in the queue, and its listing is the one that will be rated.
+  claim if @stage is :asking(question) {
+    asks_next(question, @material.listings, in_play(@material.stakes, @given), @given)
+  }
+
   // No pair is asked about twice, and each rating of this sitting is still there.
   claim if @stage is :asking(question) { not @given.has(question.pair) }
   claim every pair in @rated_now { @given.has(pair) }
@@ -53,6 +58,18 @@ spec fn agree_except(one: Ratings, other: Ratings, pair: Pair) -> Bool {
   every each: Pair { each == pair or one.get(each) == other.get(each) }
 }
 
+// The stakes that a question is chosen from.
+spec fn in_play(stakes: [Stake], given: Ratings) -> [Stake] {
+  if is_open(stakes, given) { stakes } else { queries.open_stakes(stakes, given) }
+}
+
+spec fn asks_next(question: Question, listings: Listings, stakes: [Stake], given: Ratings) -> Bool {
+  is_next(question.pair, stakes, given)
+    and listings.get(question.pair.listing) == some(question.listing)
+    and question.listing.id == question.pair.listing
+    and question.most_left == stakes.count(stake => is_worth_asking(stake, given))
+}
+
 pub fn App.new(take folder: Path, take material: Study, take given: Ratings) -> App {
   claim identical(result.material, material) and identical(result.given, given)
   claim result.goal is :winner and result.rated_now.is_empty() and result.stage is not :revealed(_)
@@ -68,15 +85,14 @@ fn blind_stage(material: Study, given: Ratings, goal: Goal) -> Stage {
   claim if is_settled and goal is :winner { result is :settled(_) }
 
   // Rating on stops when no query is undecided, and no sooner.
-  spec are_all_decided = every query: Text {
-    not queries.is_undecided(material.stakes, query, given)
-  }
-
+  spec are_all_decided = queries.are_all_decided(material.stakes, given)
   claim if is_settled and goal is :every_query { (result is :settled(_)) == are_all_decided }
   claim if result is :settled(open) { (open == 0) == are_all_decided }
 
   claim result is not :revealed(_)
-  claim if result is :asking(question) { not given.has(question.pair) }
+  claim if result is :asking(question) {
+    asks_next(question, material.listings, in_play(material.stakes, given), given)
+  }
 
   overall = score.bounds(material.stakes, given)
   if not overall.is_settled() {
@@ -86,10 +102,21 @@ fn blind_stage(material: Study, given: Ratings, goal: Goal) -> Stage {
   open = queries.undecided(material.stakes, given)
   if goal is :winner or open.is_empty() { return :settled(open.size) }
   open_stakes = material.stakes.filter(stake => open.has(stake.pair.query))
+  prove identical(open_stakes, queries.open_stakes(material.stakes, given))
+  proof queries.undecided_has_a_question(material.stakes, given)
   ask(material.listings, open_stakes, given, :open_queries(open.size))
 }
 
 fn ask(listings: Listings, stakes: [Stake], given: Ratings, progress: Progress) -> Stage {
+  // These rule out the panic, and a listing that's missing.
+  proved require any stake in stakes { is_worth_asking(stake, given) }
+  proved require is_filed_by_id(listings)
+  proved require every stake in stakes { listings.has(stake.pair.listing) }
+
+  claim result is :asking(question)
+    and question.progress == progress
+    and asks_next(question, listings, stakes, given)
+
   stake = questions.next(stakes, given) else panic("an open verdict has a question left")
   :asking(Question {
     pair: stake.pair,

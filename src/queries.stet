@@ -1,4 +1,5 @@
 // How each query did by itself.
+import ./questions { is_worth_asking, open_has_a_question }
 import ./ratings { Ratings, can_become }
 import ./score { Bounds, Stake, bounds, difference, is_open }
 
@@ -15,6 +16,15 @@ spec fn final_change(stakes: [Stake], query: Text, final: Ratings) -> Int {
 // Says that a query isn't yet known to be better, worse or the same.
 pub spec fn is_undecided(stakes: [Stake], query: Text, so_far: Ratings) -> Bool {
   is_open(stakes_of(stakes, query), so_far)
+}
+
+pub spec fn are_all_decided(stakes: [Stake], so_far: Ratings) -> Bool {
+  every query: Text { not is_undecided(stakes, query, so_far) }
+}
+
+// The stakes of the undecided queries.
+pub spec fn open_stakes(stakes: [Stake], so_far: Ratings) -> [Stake] {
+  stakes.filter(stake => is_undecided(stakes, stake.pair.query, so_far))
 }
 
 pub fn Finding.is_worse(self) -> Bool { @change.best < 0 }
@@ -43,6 +53,7 @@ pub fn findings(stakes: [Stake], so_far: Ratings) -> List<Finding> {
 // had counted, so this has those that may be better too.
 pub fn undecided(stakes: [Stake], so_far: Ratings) -> Set<Text> {
   claim every query: Text { result.has(query) == is_undecided(stakes, query, so_far) }
+  claim result.is_empty() == are_all_decided(stakes, so_far)
 
   all = findings(stakes, so_far)
   prove every query: Text {
@@ -81,10 +92,24 @@ pub proof fn findings_stand(stakes: [Stake], so_far: Ratings, final: Ratings) {
 // Once no query is undecided, the ones that are classed as worse are exactly those that end up so.
 pub proof fn no_doubt_is_left(stakes: [Stake], so_far: Ratings, final: Ratings) {
   require can_become(so_far, final)
-  require every query: Text { not is_undecided(stakes, query, so_far) }
+  require are_all_decided(stakes, so_far)
 
   claim every finding in findings(stakes, so_far) {
     not finding.may_be_worse()
       and finding.is_worse() == (final_change(stakes, finding.query, final) < 0)
+  }
+}
+
+pub proof fn undecided_has_a_question(stakes: [Stake], so_far: Ratings) {
+  claim are_all_decided(stakes, so_far)
+    or any stake in open_stakes(stakes, so_far) { is_worth_asking(stake, so_far) }
+
+  prove every query: Text {
+    if is_undecided(stakes, query, so_far) {
+      any stake in open_stakes(stakes, so_far) { is_worth_asking(stake, so_far) }
+    }
+  } by {
+    open_has_a_question(stakes_of(stakes, query), so_far)
+    prove any stake in stakes { stake.pair.query == query and is_worth_asking(stake, so_far) }
   }
 }
