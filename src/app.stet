@@ -1,8 +1,10 @@
 // One sitting of a reviewer. The stakes are private here, so the screen can draw only what a Stage
 // holds, and that says nothing of either version until the result is revealed.
+part blindness
+
 import ./queries
 import ./questions { is_next, is_worth_asking }
-import ./ratings { Pair, Rating, Ratings }
+import ./ratings { Pair, Rating, Ratings, with_rating, without_rating }
 import ./report
 import ./saved
 import ./score { Bounds, Stake, is_open }
@@ -32,12 +34,7 @@ pub type App {
   // The screen is never out of date.
   claim match @stage {
     :revealed(text) => text == report.write(@material.stakes, @given)
-    else => @stage == blind_stage(@material, @given, @goal)
-  }
-
-  // The question is the next one in the queue, and its listing is the one that will be rated.
-  claim if @stage is :asking(question) {
-    asks_next(question, @material.listings, in_play(@material.stakes, @given), @given)
+    else => is_due(@stage, @material, @given, @goal)
   }
 
   // No pair is asked about twice, and each rating of this sitting is still there.
@@ -53,16 +50,37 @@ pub type App {
     if (old @stage) is :revealed(_) { identical(self, old self) }
   }
 
+  // The reviewer has to ask for the result, and to keep rating.
+  claim every method except [show_result] {
+    (@stage is :revealed(_)) == ((old @stage) is :revealed(_))
+  }
+  claim every method except [keep_rating] { @goal == old @goal }
+
 // Says that the two differ in no rating but that of `pair`.
 spec fn agree_except(one: Ratings, other: Ratings, pair: Pair) -> Bool {
   every each: Pair { each == pair or one.get(each) == other.get(each) }
 }
 
-// The stakes that a question is chosen from.
-spec fn in_play(stakes: [Stake], given: Ratings) -> [Stake] {
-  if is_open(stakes, given) { stakes } else { queries.open_stakes(stakes, given) }
+// Says that this is the stage to show until the result is revealed. The questions go on while the
+// winner is open, and then, if that's the goal, until no query is undecided.
+spec fn is_due(stage: Stage, material: Study, given: Ratings, goal: Goal) -> Bool {
+  stakes = material.stakes
+  if is_open(stakes, given) {
+    stage is :asking(question)
+      and asks_next(question, material.listings, stakes, given)
+      and question.progress is :leader(margin)
+      and score.is_leaders_margin(margin, stakes, given)
+  } else if goal is :every_query and not queries.are_all_decided(stakes, given) {
+    stage is :asking(question)
+      and asks_next(question, material.listings, queries.open_stakes(stakes, given), given)
+      and question.progress is :open_queries(count)
+      and queries.counts_undecided(count, stakes, given)
+  } else {
+    stage is :settled(count) and queries.counts_undecided(count, stakes, given)
+  }
 }
 
+// Says that the question is the first in the queue, and shows the listing that will be rated.
 spec fn asks_next(question: Question, listings: Listings, stakes: [Stake], given: Ratings) -> Bool {
   is_next(question.pair, stakes, given)
     and listings.get(question.pair.listing) == some(question.listing)
@@ -84,14 +102,9 @@ fn blind_stage(material: Study, given: Ratings, goal: Goal) -> Stage {
   claim if not is_settled { result is :asking(_) }
   claim if is_settled and goal is :winner { result is :settled(_) }
 
-  // Rating on stops when no query is undecided, and no sooner.
-  spec are_all_decided = queries.are_all_decided(material.stakes, given)
-  claim if is_settled and goal is :every_query { (result is :settled(_)) == are_all_decided }
-  claim if result is :settled(open) { (open == 0) == are_all_decided }
-
-  claim result is not :revealed(_)
-  claim if result is :asking(question) {
-    asks_next(question, material.listings, in_play(material.stakes, given), given)
+  claim is_due(result, material, given, goal)
+  claim if result is :settled(open) {
+    (open == 0) == queries.are_all_decided(material.stakes, given)
   }
 
   overall = score.bounds(material.stakes, given)
@@ -132,7 +145,8 @@ fn App.commit(edit self, take changed: Ratings, take rated_now: List<Pair>) {
   proved require every pair in rated_now { changed.has(pair) }
   proved require rated_now.all_distinct(pair => pair)
 
-  claim if succeeds { saved.save(given: @given) returned _ }
+  claim if succeeds { identical(@given, changed) and @rated_now == rated_now }
+  claim if succeeds { saved.save(folder: @folder, given: @given) returned _ }
   claim if fails { identical(self, old self) }
 
   saved.save(@folder, changed)
@@ -144,7 +158,8 @@ fn App.commit(edit self, take changed: Ratings, take rated_now: List<Pair>) {
 pub fn App.rate(edit self, rating: Rating) {
   // The pair on the screen gets this rating, which is its first, and no other rating changes.
   claim if succeeds and (old @stage) is :asking(question) {
-    @given.get(question.pair) == some(rating)
+    identical(@given, with_rating(old @given, question.pair, rating))
+      and @given.get(question.pair) == some(rating)
       and not (old @given).has(question.pair)
       and agree_except(@given, old @given, question.pair)
       and @rated_now == old @rated_now + [question.pair]
@@ -155,10 +170,7 @@ pub fn App.rate(edit self, rating: Rating) {
   claim if fails { saved.save failed _ }
 
   :asking(question) = @stage else return
-  pair = question.pair
-  var changed = @given
-  changed[pair] = rating
-  @commit(changed, @rated_now + [pair])
+  @commit(with_rating(@given, question.pair, rating), @rated_now + [question.pair])
 }
 
 pub fn App.can_undo(self) -> Bool { not @rated_now.is_empty() and @stage is not :revealed(_) }
@@ -168,7 +180,8 @@ pub fn App.undo(edit self) {
 
   // This sitting's latest rating is taken back, and no other rating changes.
   claim if succeeds and is_allowed and (old @rated_now).last() is some(latest) {
-    not @given.has(latest)
+    identical(@given, without_rating(old @given, latest))
+      and not @given.has(latest)
       and agree_except(@given, old @given, latest)
       and @rated_now + [latest] == old @rated_now
       and saved.save(folder: @folder, given: @given) returned _
@@ -179,9 +192,7 @@ pub fn App.undo(edit self) {
 
   if not @can_undo() { return }
   last = @rated_now.size - 1
-  var changed = @given
-  _ = changed.swap_remove(@rated_now[last])
-  @commit(changed, @rated_now[..last])
+  @commit(without_rating(@given, @rated_now[last]), @rated_now[..last])
 }
 
 pub fn App.keep_rating(edit self) {

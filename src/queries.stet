@@ -22,6 +22,14 @@ pub spec fn are_all_decided(stakes: [Stake], so_far: Ratings) -> Bool {
   every query: Text { not is_undecided(stakes, query, so_far) }
 }
 
+// Says that just `count` queries are undecided.
+pub spec fn counts_undecided(count: Int, stakes: [Stake], so_far: Ratings) -> Bool {
+  any open: Set<Text> {
+    open.size == count
+      and every query: Text { open.has(query) == is_undecided(stakes, query, so_far) }
+  }
+}
+
 // The stakes of the undecided queries.
 pub spec fn open_stakes(stakes: [Stake], so_far: Ratings) -> [Stake] {
   stakes.filter(stake => is_undecided(stakes, stake.pair.query, so_far))
@@ -53,6 +61,7 @@ pub fn findings(stakes: [Stake], so_far: Ratings) -> List<Finding> {
 // had counted, so this has those that may be better too.
 pub fn undecided(stakes: [Stake], so_far: Ratings) -> Set<Text> {
   claim every query: Text { result.has(query) == is_undecided(stakes, query, so_far) }
+  claim counts_undecided(result.size, stakes, so_far)
   claim result.is_empty() == are_all_decided(stakes, so_far)
 
   all = findings(stakes, so_far)

@@ -15,3 +15,15 @@ pub type Ratings = Map<Pair, Rating>
 pub spec fn can_become(so_far: Ratings, final: Ratings) -> Bool {
   every pair, rating in so_far { final.get(pair) == some(rating) }
 }
+
+pub fn with_rating(given: Ratings, pair: Pair, rating: Rating) -> Ratings {
+  var changed = given
+  changed[pair] = rating
+  changed
+}
+
+pub fn without_rating(given: Ratings, pair: Pair) -> Ratings {
+  var changed = given
+  _ = changed.swap_remove(pair)
+  changed
+}

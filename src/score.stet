@@ -17,7 +17,7 @@ pub spec fn difference(stakes: [Stake], final: Ratings) -> Int {
 
 // The rating that a pair has, or else the one that most helps the new version (`toward` is 1) or
 // the old one (-1).
-spec fn extreme_rating(stake: Stake, so_far: Ratings, toward: Int) -> Rating {
+pub spec fn extreme_rating(stake: Stake, so_far: Ratings, toward: Int) -> Rating {
   so_far.get(stake.pair) else if stake.swing.sign() == toward { 3 } else { 0 }
 }
 
@@ -32,6 +32,11 @@ pub spec fn highest(stakes: [Stake], so_far: Ratings) -> Int {
 // Says whether the remaining ratings decide who is ahead.
 pub spec fn is_open(stakes: [Stake], so_far: Ratings) -> Bool {
   lowest(stakes, so_far).sign() != highest(stakes, so_far).sign()
+}
+
+pub spec fn is_leaders_margin(margin: Bounds, stakes: [Stake], so_far: Ratings) -> Bool {
+  margin.best == max(highest(stakes, so_far), -lowest(stakes, so_far))
+    and margin.worst == max(lowest(stakes, so_far), -highest(stakes, so_far))
 }
 
 pub spec fn has_each_pair_once(stakes: [Stake]) -> Bool {

@@ -34,7 +34,7 @@ pub spec fn is_filed_by_id(listings: Listings) -> Bool {
   every id, listing in listings { listing.id == id }
 }
 
-spec fn has_listing_of_each(listings: Listings, hits: [Hit]) -> Bool {
+pub spec fn has_listing_of_each(listings: Listings, hits: [Hit]) -> Bool {
   every hit in hits { listings.has(hit.pair.listing) }
 }
 

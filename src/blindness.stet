@@ -1,0 +1,108 @@
+// The proof that a sitting is blind. Two sittings whose versions have changed places start out
+// alike, stay alike whatever the reviewer does, and give the screen the same things to draw.
+part of app
+
+import ./mirror {
+  are_mirrored, bounds_are_mirrored, same_count, same_question, same_undecided, swapping_mirrors,
+}
+import ./queries { open_stakes }
+import ./ranking { Hit }
+
+spec fn are_swapped(one: Study, other: Study) -> Bool {
+  identical(one.listings, other.listings) and are_mirrored(one.stakes, other.stakes)
+}
+
+spec fn are_twins(one: App, other: App) -> Bool {
+  are_swapped(one.material, other.material)
+    and identical(one.given, other.given)
+    and one.goal == other.goal
+    and one.rated_now == other.rated_now
+    and (one.stage is :revealed(_)) == (other.stage is :revealed(_))
+}
+
+// This holds whatever ratings were saved earlier.
+pub proof fn start_as_twins(
+  folder: Path,
+  listings: Listings,
+  first: [Hit],
+  second: [Hit],
+  given: Ratings,
+) {
+  require is_filed_by_id(listings)
+  require study.has_listing_of_each(listings, first), study.has_listing_of_each(listings, second)
+
+  claim are_twins(
+    App.new(folder, Study.new(listings, first, second), given),
+    App.new(folder, Study.new(listings, second, first), given),
+  )
+
+  swapping_mirrors(first, second)
+}
+
+// These are all that other modules can read of a sitting.
+pub proof fn twins_look_alike(one: App, other: App) {
+  require are_twins(one, other)
+
+  claim one.stage is :revealed(_) or one.stage == other.stage
+  claim one.rated_now == other.rated_now and one.can_undo() == other.can_undo()
+
+  spec stakes = one.material.stakes
+  spec swapped = other.material.stakes
+  spec given = one.given
+  bounds_are_mirrored(stakes, swapped, given)
+  same_undecided(stakes, swapped, given)
+  if one.stage is :settled(a) and other.stage is :settled(b) {
+    same_count(stakes, swapped, given, a, b)
+  }
+
+  if one.stage is :asking(a) and other.stage is :asking(b) {
+    if a.progress is :open_queries(m) and b.progress is :open_queries(n) {
+      same_count(stakes, swapped, given, m, n)
+      same_question(open_stakes(stakes, given), open_stakes(swapped, given), given, a.pair, b.pair)
+    } else {
+      same_question(stakes, swapped, given, a.pair, b.pair)
+    }
+  }
+}
+
+// Twins are still twins after each action. If its save fails for both, `App.rate` and `App.undo`
+// claim that nothing changes. Nothing calls these, and they aren't lemmas only because a lemma
+// can't change a sitting.
+pub fn rate_twins(edit one: App, edit other: App, rating: Rating) {
+  proved require are_twins(one, other)
+
+  claim if succeeds { are_twins(one, other) }
+
+  proof twins_look_alike(one, other)
+  one.rate(rating)
+  other.rate(rating)
+}
+
+pub fn undo_twins(edit one: App, edit other: App) {
+  proved require are_twins(one, other)
+
+  claim if succeeds { are_twins(one, other) }
+
+  one.undo()
+  other.undo()
+}
+
+pub fn keep_rating_twins(edit one: App, edit other: App) {
+  proved require are_twins(one, other)
+
+  claim are_twins(one, other)
+
+  proof twins_look_alike(one, other)
+  one.keep_rating()
+  other.keep_rating()
+}
+
+pub fn show_result_of_twins(edit one: App, edit other: App) {
+  proved require are_twins(one, other)
+
+  claim are_twins(one, other)
+
+  proof twins_look_alike(one, other)
+  one.show_result()
+  other.show_result()
+}
