@@ -24,6 +24,10 @@ type Command =
 
 Options is cli.Cli { command as "COMMAND" }
 
+// Only a sitting writes anything, and only the ratings.
+claim never uses files except [files.read, io.lock, saved.save]
+claim never uses saved.save except [App.commit]
+
 // How long the program has to finish after a signal such as SIGTERM.
 const time_to_stop = 5s
 
@@ -44,6 +48,11 @@ fn run_on_screen(edit sitting: App) -> ui.Ending {
 
 fn judge(folder: Path) -> u8 {
   // Two sittings would overwrite each other's ratings, so the lock comes before they're read.
+  claim before saved.load(_) { io.lock returned _ }
+
+  // A sitting starts from all the ratings that were saved, so its first save drops none of them.
+  claim before App.new(_, _, given) { last saved.load returned loaded and identical(loaded, given) }
+
   _lock = io.lock("{folder}/", 0s) catch io.Error { reason: :busy, .. } {
     return io.report(1, "whichsearch: someone is already judging in that folder")
   }

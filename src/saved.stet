@@ -10,7 +10,13 @@ data Entry { query: Text, listing: Text, rating: Rating }
 data RatingsFile { ratings: List<Entry> }
 RatingsFile is Json { is_saved = true }
 
-pub fn save(folder: Path, given: Ratings) { io.save("{folder}/{file_name}", encode(given)) }
+pub fn save(folder: Path, given: Ratings) {
+  claim if succeeds {
+    any io.save(_, contents, durable) returned _ { durable and contents == encode(given).bytes }
+  }
+
+  io.save("{folder}/{file_name}", encode(given))
+}
 
 // A damaged file is refused, because starting afresh would erase it at the first key.
 pub fn load(folder: Path) -> Ratings {

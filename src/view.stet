@@ -5,6 +5,7 @@ import extra/tui { Run, Style }
 import ./app { App, Progress, Question }
 import ./ratings { Rating }
 import ./report { signed }
+import ./saved
 import ./study { Listing }
 
 table Answer | key: Char | rating: Rating | title: Str {
@@ -20,6 +21,26 @@ const accent = Style { color: :cyan, bold: true }
 
 // `warning` says why the last change wasn't saved. It's empty once the sitting has moved on.
 pub fn show(edit sitting: App, edit warning: Text) {
+  // The screen can't get around the sitting by reading the results for itself.
+  claim never uses files except [saved.save]
+
+  // A rating is the digit that was pressed, and each other action needs its own key.
+  claim before App.rate(_, rating) {
+    last ui.is_pressed(key: key) returned true
+      and key is :char(digit)
+      and Int(digit) == Int('0') + rating
+  }
+
+  claim before App.undo(_) {
+    last ui.is_pressed(key: key) returned true and key is :char('u')
+  }
+
+  claim before App.keep_rating(_) {
+    last ui.is_pressed(key: key) returned true and key is :char('k')
+  }
+
+  claim before App.show_result(_) { last ui.is_pressed(key: key) returned true and key is :enter }
+
   ui.column(padding: (1, 0), () => {
     ui.row(gap: 2, () => {
       ui.label("Which search did better?", style: strong, width: :fill)
