@@ -64,6 +64,33 @@ test "what can't be saved doesn't happen" {
   expect app.asks_about("Clerk") and app.rated_now.size == 1 and saved.load(".") == app.given
 }
 
+test "a save that fails at any step leaves a whole file, and the next save mends it" {
+  var app = after_rating([3])
+  is_undo = each(false, true)
+  Fs.failing_changes = [each(0..8)]
+  was_saved = {
+    if is_undo { app.undo() } else { app.rate(0) }
+    true
+  } catch _ {
+    false
+  }
+
+  Fs.failing_changes = []
+
+  changed: List<Rating> = if is_undo { [] } else { [3, 0] }
+  if was_saved {
+    expect saved.load(".").values() == changed
+    return
+  }
+
+  // The last step syncs the folder, and by then the new file is in place.
+  expect app.asks_about("Clerk")
+  expect saved.load(".").values() == [3] or saved.load(".").values() == changed
+  app.rate(1)
+  Disk.restart(each(0..3))
+  expect saved.load(".").values() == [3, 1]
+}
+
 test "rating on skips the queries that are already decided" {
   material = study_of(
     ranked("driver", ["Trucker", "Golfer"]),

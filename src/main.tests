@@ -133,3 +133,37 @@ test "whatever fails, a rating that the screen accepted is kept" with scenarios 
       or (not was_accepted and after.contains("Pairs rated: 1 of 4"))
   })
 }
+
+test "whatever fails, an undo takes back at most the last rating" with scenarios {
+  with_tool(() => {
+    process = start_judging()
+    press(process, "30", "It's settled.")
+    simulate(() => {
+      process.type_text("u")
+      scenarios.wait(1s)
+    })
+
+    was_accepted = screen(process).contains("1 rated this sitting")
+    scenarios.power_loss()
+    after = run_command("report s").stdout
+
+    // Only the first rating, a 3 for Chef, gives this range.
+    expect after.contains("new minus old: -9 to +21\nPairs rated: 1 of 4")
+      or (not was_accepted and after.contains("new minus old: +3 to +21\nPairs rated: 2 of 4"))
+  })
+}
+
+test "of two reviewers who start together, one rates and the other is turned away" with scenarios {
+  with_tool(() => simulate(only: [], () => {
+    processes = [start_judging(), start_judging()]
+    processes[0].type_text("3")
+    processes[1].type_text("0")
+
+    // The simulation resumes tasks late, so wait for the rating and not for a fixed time.
+    expect becomes_true(1m, () => processes.any(process => screen(process).contains("Clerk")))
+    rater = if screen(processes[0]).contains("Clerk") { 0 } else { 1 }
+    expect screen(processes[rater]).contains("1 rated this sitting")
+    expect processes[1 - rater].wait_for_exit(1m) == 1
+    expect run_command("report s").stdout.contains(["old: -9 to +21", "old: -21 to +9"][rater])
+  }))
+}
