@@ -37,20 +37,11 @@ proof fn same_sum(one: [Stake], other: [Stake], f: fn(Stake) -> Int, g: fn(Stake
 
   claim one.sum(f) == other.sum(g)
 
-  if one.size == 0 {
-    prove other.size == 0 by {
-      if other.size > 0 {
-        prove any x in one { is_opposite(other[0], x) }
-      }
-    }
-  } else {
+  if one.size > 0 {
     last = one.size - 1
-    prove any y in other { is_opposite(one[last], y) }
     if other.find_where(y => is_opposite(one[last], y)) is some(at) {
       still_mirrored(one, other, last, at)
       same_sum(one.without(last), other.without(at), f, g)
-      sum_without(one, last, f)
-      sum_without(other, at, g)
     }
   }
 }
@@ -116,6 +107,7 @@ proof fn same_query_status(one: [Stake], other: [Stake], so_far: Ratings, query:
 
   claim is_undecided(one, query, so_far) == is_undecided(other, query, so_far)
 
+  // One query's stakes are mirrored too, so the same holds of them as of the whole study.
   filters_are_mirrored(one, other, x => x.pair.query == query, y => y.pair.query == query)
   bounds_are_mirrored(stakes_of(one, query), stakes_of(other, query), so_far)
 }

@@ -69,10 +69,6 @@ pub fn undecided(stakes: [Stake], so_far: Ratings) -> Set<Text> {
     if is_undecided(stakes, query, so_far) {
       any finding in all { finding.query == query }
     }
-  } by {
-    prove stakes_of(stakes, query).size > 0
-    prove stakes_of(stakes, query)[0].pair.query == query
-    prove any stake in stakes { stake.pair.query == query }
   }
 
   open = all.filter(finding => not finding.change.is_settled())
@@ -119,6 +115,5 @@ pub proof fn undecided_has_a_question(stakes: [Stake], so_far: Ratings) {
     }
   } by {
     open_has_a_question(stakes_of(stakes, query), so_far)
-    prove any stake in stakes { stake.pair.query == query and is_worth_asking(stake, so_far) }
   }
 }

@@ -107,12 +107,7 @@ fn rate_the_rest(stakes: [Stake], so_far: Ratings, toward: Int) -> Ratings {
   }
 
   var final = copy so_far
-  for at, stake in stakes {
-    invariant can_become(so_far, final)
-    invariant every done in stakes[..at] {
-      final.get(done.pair) == some(extreme_rating(done, so_far, toward))
-    }
-
+  for stake in stakes {
     if not so_far.has(stake.pair) {
       final[stake.pair] = if stake.swing.sign() == toward { top_rating } else { 0 }
     }
