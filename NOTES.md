@@ -22,6 +22,7 @@
 5. A query that's reported as worse is worse however the rest is rated, and no query that could be
    worse is left out of the report.
 6. A rating that the screen has accepted is never lost, even if the program is killed.
+7. My key rates the pair on the screen, and undo takes back my latest rating. No other one changes.
 
 ## Other rules
 - A query that's in only one results file counts as one for which the other version found nothing.
@@ -29,6 +30,7 @@
 - A results file is refused if it's empty, names an unknown listing, or gives a query a listing
   twice, a position twice or a gap in its positions. Two listings can't share an id.
 - A position is at most 10,000, so that scores always fit in a whole number.
+- Pairs whose weights differ equally are asked about in order of query, and then of listing id.
 - Other columns are ignored and never shown.
 - "The leader" is the version that the midpoint of the best and worst difference favors.
 - A query is undecided until it's known to be better, worse or the same. So the screen may count more
@@ -37,7 +39,9 @@
   earlier sitting's ratings can be changed only by editing ratings.json between sittings.
 - A rating follows its query and listing id, so it's reused when the results or the listing's text
   change, and kept when neither version finds the pair any more.
-- A rating that can't be saved isn't accepted, and the question stays on the screen.
+- A rating or an undo that can't be saved isn't accepted, and the screen stays as it was, with a
+  warning until the sitting moves on. If the disk failed at the save's last step, ratings.json may
+  hold the change anyway. The next save replaces it, but after quitting first, it stands.
 - A damaged ratings.json is refused and left as it is.
 - A result that was seen is printed again on quitting. Quitting earlier prints nothing.
 - The exit code is 1 for a bad file, a busy folder or no terminal, 2 for a bad command line, and 130
