@@ -167,3 +167,15 @@ test "of two reviewers who start together, one rates and the other is turned awa
     expect run_command("report s").stdout.contains(["old: -9 to +21", "old: -21 to +9"][rater])
   }))
 }
+
+test "a key doesn't erase the ratings that were restored during the sitting" with scenarios {
+  restored = `{"ratings":[{"query":"driver","listing":"c","rating":2}]}`
+  with_tool(() => {
+    process = start_judging()
+    press(process, "3", "Clerk")
+    write_file("s/ratings.json", restored)
+    process.type_text(each("0q", "uq"))
+    expect process.wait_for_exit(1s) == 0
+    expect read_file("s/ratings.json") == restored
+  })
+}
