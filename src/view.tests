@@ -150,6 +150,58 @@ test "whatever is pressed, the screen and the saved ratings agree with the model
   }
 }
 
+test "whatever others save meanwhile, a key erases none of their ratings" (seed: u64) {
+  var rng = random.new(seed)
+  old_hits = random_hits(edit rng, 4, 3)
+  new_hits = random_hits(edit rng, 4, 3)
+  var expected = Model { old_hits, new_hits, given: Ratings() }
+  var desk = Desk.new(study_of(old_hits, new_hits))
+  for _ in 0..20 {
+    on_disk = edit_at_random(edit rng, expected.given)
+    write_ratings(on_disk)
+    key = ["0", "1", "2", "3", "u", "k"][rng.below(6)]
+    _ = desk.press(key)
+
+    asked = expected.screen().pair
+    after = saved.load(".")
+    var is_outdated = false
+    for pair, rating in on_disk {
+      if asked == pair { continue }
+      is_known = expected.given.get(pair) == rating
+      is_undone = key == "u" and expected.rated_now.last() == pair and is_known
+      expect is_undone or after.get(pair) == rating
+      if not is_known { is_outdated = true }
+    }
+
+    // The key has to work unless it would erase something.
+    expected.press(key, can_save: not is_outdated)
+    expect desk.sitting.rated_now == expected.rated_now
+  }
+}
+
+// Leaves the ratings alone, removes some, or adds and changes some.
+fn edit_at_random(edit rng: random.Rng, given: Ratings) -> Ratings {
+  var edited = given
+  match rng.below(4) {
+    0 => edited.retain((_, _) => rng.below(2) == 0)
+    1 => for pair, rating in random_ratings(edit rng, 2, 2) { edited[pair] = rating }
+    else => {}
+  }
+
+  edited
+}
+
+// Replaces the saved ratings, as another program would.
+fn write_ratings(given: Ratings) {
+  entries = given.map(
+    (
+      pair,
+      rating,
+    ) => "\{\"query\":\"{pair.query}\",\"listing\":\"{pair.listing}\",\"rating\":{rating}}"
+  )
+  Fs.files["ratings.json"] = "\{\"ratings\":[{entries.join(",")}]}".into_bytes()
+}
+
 test "rating on to the end leaves no query that may be worse" (seed: u64) {
   var rng = random.new(seed)
   var desk = Desk.new(study_of(random_hits(edit rng, 6, 6), random_hits(edit rng, 6, 6)))
