@@ -42,7 +42,10 @@
 - A rating or an undo that can't be saved isn't accepted, and the screen stays as it was, with a
   warning until the sitting moves on. If the disk failed at the save's last step, ratings.json may
   hold the change anyway. The next save replaces it, but after quitting first, it stands.
-- A damaged ratings.json is refused and left as it is.
+- A damaged ratings.json is refused and left as it is, even if it's damaged during a sitting.
+- If something else adds or changes a saved rating during a sitting, ratings and undo are refused,
+  and the screen says to start again. A rating for the pair on the screen is just replaced, and ones
+  that were removed are put back. A change that's made during a save can still be lost.
 - A result that was seen is printed again on quitting. Quitting earlier prints nothing.
 - The exit code is 1 for a bad file, a busy folder or no terminal, 2 for a bad command line, and 130
   after Ctrl-C.

@@ -4,7 +4,7 @@ part blindness
 
 import ./queries
 import ./questions { is_next, is_worth_asking }
-import ./ratings { Pair, Rating, Ratings, with_rating, without_rating }
+import ./ratings { Pair, Rating, Ratings, can_become, with_rating, without_rating }
 import ./report
 import ./saved
 import ./score { Bounds, Stake, is_open }
@@ -18,6 +18,9 @@ pub type Progress = leader(Bounds) | open_queries(Size)
 pub data Question { pair: Pair, listing: Listing, progress: Progress, most_left: Size }
 
 pub type Stage = asking(Question) | settled(open_queries: Size) | revealed(Text)
+
+// Something else has added or changed a saved rating, which this sitting's next save would erase.
+pub data Outdated {}
 
 pub type App {
   folder: Path,
@@ -139,6 +142,13 @@ fn ask(listings: Listings, stakes: [Stake], given: Ratings, progress: Progress) 
   })
 }
 
+// The pair on the screen doesn't count, since a save that failed may have left a rating for it.
+fn App.knows_all(self, on_disk: Ratings) -> Bool {
+  on_disk.all((pair, rating) => {
+    @given.get(pair) == some(rating) or (@stage is :asking(question) and question.pair == pair)
+  })
+}
+
 // The only way that the ratings change.
 fn App.commit(edit self, take changed: Ratings, take rated_now: List<Pair>) {
   proved require @stage is not :revealed(_)
@@ -149,6 +159,16 @@ fn App.commit(edit self, take changed: Ratings, take rated_now: List<Pair>) {
   claim if succeeds { saved.save(folder: @folder, given: @given) returned _ }
   claim if fails { identical(self, old self) }
 
+  // A save erases no rating that was just read, unless it's being asked about or undone.
+  claim before saved.save(_, written) {
+    last saved.load returned on_disk and every pair, rating in on_disk {
+      written.get(pair) == some(rating)
+        or changed.get(pair) != (old @given).get(pair)
+        or ((old @stage) is :asking(question) and question.pair == pair)
+    }
+  }
+
+  if not @knows_all(saved.load(@folder)) { fail Outdated {} }
   saved.save(@folder, changed)
   @given = changed
   @rated_now = rated_now
@@ -167,7 +187,11 @@ pub fn App.rate(edit self, rating: Rating) {
   }
 
   claim if fails or (old @stage) is not :asking(_) { identical(self, old self) }
-  claim if fails { saved.save failed _ }
+  claim if fails {
+    saved.save failed _
+      or saved.load failed _
+      or (last saved.load returned on_disk and not can_become(on_disk, @given))
+  }
 
   :asking(question) = @stage else return
   @commit(with_rating(@given, question.pair, rating), @rated_now + [question.pair])
@@ -188,7 +212,11 @@ pub fn App.undo(edit self) {
   }
 
   claim if fails or not is_allowed { identical(self, old self) }
-  claim if fails { saved.save failed _ }
+  claim if fails {
+    saved.save failed _
+      or saved.load failed _
+      or (last saved.load returned on_disk and not can_become(on_disk, @given))
+  }
 
   if not @can_undo() { return }
   last = @rated_now.size - 1

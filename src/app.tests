@@ -6,6 +6,7 @@ import ./samples { Job, Query, hits_of, ranked, small_study, study_of }
 with Fs, Disk, FileInfo, FileControl = FakeDisk.new()
 
 fn after_rating(answers: [Rating]) -> App {
+  io.remove("ratings.json")
   var app = App.new(".", small_study(), Ratings())
   for answer in answers { app.rate(answer) }
   app

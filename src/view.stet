@@ -2,11 +2,11 @@
 import io
 import extra/term_ui as ui
 import extra/tui { Run, Style }
-import ./app { App, Progress, Question }
+import ./app { App, Outdated, Progress, Question }
 import ./ratings { Rating }
 import ./report { signed }
 import ./saved
-import ./study { Listing }
+import ./study { BadFile, Listing }
 
 table Answer | key: Char | rating: Rating | title: Str {
   no_fit     | '0'       | 0              | "No fit"
@@ -22,7 +22,7 @@ const accent = Style { color: :cyan, bold: true }
 // `warning` says why the last change wasn't saved. It's empty once the sitting has moved on.
 pub fn show(edit sitting: App, edit warning: Text) {
   // The screen can't get around the sitting by reading the results for itself.
-  claim never uses files except [saved.save]
+  claim never uses files except [saved.load, saved.save]
 
   // A rating is the digit that was pressed, and each other action needs its own key.
   claim before App.rate(_, rating) {
@@ -86,8 +86,15 @@ fn handle_keys(edit sitting: App, edit warning: Text) {
 }
 
 // Makes a change, and returns the warning to show.
-fn attempt(change: fn() fails io.Error) -> Text {
-  change() catch e { return "Not saved, so press it again: {e}" }
+fn attempt(change: fn() fails io.Error | BadFile | Outdated) -> Text {
+  change() catch e {
+    return match e {
+      io.Error(error) => "Not saved, so press it again: {error}"
+      BadFile(bad) => "Not saved, because {bad.name} is damaged: {bad.reason}"
+      Outdated(_) => "Not saved, because ratings.json has changed. Quit and start again."
+    }
+  }
+
   ""
 }
 

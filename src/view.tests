@@ -11,7 +11,9 @@ with Fs, Disk, FileInfo, FileControl = FakeDisk.new()
 // A sitting on a screen with no terminal.
 type Desk { sitting: App, session: ui.Session, warning: Text = "" }
 
+// Starts a sitting with nothing saved.
 fn Desk.new(take material: Study, size: (Int, Int) = (80, 24)) -> Desk {
+  io.remove("ratings.json")
   Desk { sitting: App.new(".", material, Map()), session: ui.Session.new(size) }
 }
 
@@ -60,6 +62,18 @@ test "a failed save shows a warning, until the key works" {
 
   Fs.free_bytes = 100_000
   expect desk.press("3").text() == screen_after("3")
+}
+
+test "the screen says when the saved ratings were changed or damaged meanwhile" {
+  (contents, warning) = each(
+    (`{"ratings":[{"query":"pilot","listing":"Pilot","rating":2}]}`, "Quit and start again."),
+    (`{"ratings":[{"query":"pilot","lis`, "ratings.json is damaged"),
+  )
+  var desk = Desk.new(small_study())
+  Fs.files["ratings.json"] = contents.bytes
+  screen = desk.press("3").text()
+  expect screen.contains(warning) and screen.contains("Chef")
+  expect Fs.files["ratings.json"] == contents.bytes
 }
 
 test "the warning about a failed undo doesn't follow the reviewer to another screen" {
