@@ -21,6 +21,13 @@ test "rows may be in any order, and spaces around a cell don't count" {
   expect stakes.map(stake => "{stake.pair.listing} {stake.swing}").sorted() == ["a -3", "b 4"]
 }
 
+test "no kind of space around a query or an id makes it another one" {
+  space = each("\u{a0}", "\u{3000}", "\u{202f}", "\r\n", " \u{a0} ")
+  material = load_with("\"chef{space}\",1,\"{space}a\"", "id,title\n\"a{space}\",Chef")
+  expect material.stakes == [Stake { pair: Pair { query: "chef", listing: "a" }, swing: 0 }]
+  expect refusal("\"{space}\",1,a").contains("can't be blank")
+}
+
 test "a listing's details are optional, and other columns are ignored" {
   listings =
     load_with("chef,1,a", "\u{feff}index,id,title,pay,company\nv2,a,Chef,\"$50,000\",\n").listings
