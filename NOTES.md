@@ -26,7 +26,8 @@
 
 ## Other rules
 - A query that's in only one results file counts as one for which the other version found nothing.
-- Queries and ids are compared exactly, apart from spaces around them. "Nurse" isn't "nurse".
+- Queries and ids are compared exactly, apart from any kind of space around them. "Nurse" isn't
+  "nurse".
 - A results file is refused if it's empty, names an unknown listing, or gives a query a listing
   twice, a position twice or a gap in its positions. Two listings can't share an id.
 - A position is at most 10,000, so that scores always fit in a whole number.

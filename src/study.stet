@@ -1,12 +1,13 @@
 // Reads the team's three files: listings.csv, old.csv and new.csv.
 import csv
 import io
+import unicode
 import ./comparison { compare }
 import ./ranking { Hit, Position }
 import ./ratings { Pair }
 import ./score { Stake, has_each_pair_once }
 
-pub type Filled = Text where not it.is_blank(), "can't be blank"
+pub type Filled = Text where not unicode.trim(it).is_empty(), "can't be blank"
 
 // Any other column is ignored, since it could name the version that indexed the listing.
 pub data Listing {
@@ -52,6 +53,7 @@ type Mistake { reason: Text }
 
 pub data BadFile { name: Text, reason: Text }
 
+// This trims only ASCII spaces, so the cells that get compared are trimmed again.
 const cell_options = csv.RecordOptions {
   allow_missing: ["company", "location", "pay", "description"],
   trim_cells: true,
@@ -85,7 +87,8 @@ fn parse_listings(text: Str) -> Listings {
   claim if succeeds { is_filed_by_id(result) }
 
   var listings = Listings()
-  for listing in csv.decode<Listing>(text, ',', cell_options) {
+  for row in csv.decode<Listing>(text, ',', cell_options) {
+    listing = Listing { ..row, id: unicode.trim(row.id) }
     if listings.has(listing.id) {
       fail Mistake { reason: "two listings have the id \"{listing.id}\"" }
     }
@@ -102,7 +105,7 @@ fn parse_results(text: Str, listings: Listings) -> List<Hit> {
   claim if succeeds { has_listing_of_each(listings, result) }
 
   hits = csv.decode<ResultRow>(text, ',', cell_options).map(row => Hit {
-    pair: Pair { query: row.query, listing: row.listing },
+    pair: Pair { query: unicode.trim(row.query), listing: unicode.trim(row.listing) },
     position: row.position,
   })
 
