@@ -64,6 +64,12 @@ test "a failed save shows a warning, until the key works" {
   expect desk.press("3").text() == screen_after("3")
 }
 
+test "a failed save shows its warning in a short window" {
+  var desk = Desk.new(small_study(), (80, 12))
+  Fs.free_bytes = 0
+  expect desk.press("3").text().contains(each("Not saved", "Chef", "[3] Great", "q quit"))
+}
+
 test "the screen says when the saved ratings were changed or damaged meanwhile" {
   (contents, warning) = each(
     (`{"ratings":[{"query":"pilot","listing":"Pilot","rating":2}]}`, "Quit and start again."),
