@@ -2,7 +2,7 @@ import random
 import system { FakeDisk }
 import ./model { Model }
 import ./ratings { Ratings }
-import ./samples { Job, Query, hits_of, random_hits, random_ratings, small_study, study_of }
+import ./samples { Job, Query, hits_of, random_hits, random_ratings, ranked, small_study, study_of }
 import ./saved
 import ./study { Study }
 
@@ -68,6 +68,27 @@ test "a failed save shows its warning in a short window" {
   var desk = Desk.new(small_study(), (80, 12))
   Fs.free_bytes = 0
   expect desk.press("3").text().contains(each("Not saved", "Chef", "[3] Great", "q quit"))
+}
+
+type Columns = Int where 40 <= it <= 160
+type Rows = Int where 5 <= it <= 40
+type WordCount = Int where 1 <= it <= 400
+
+test "nothing crowds out the warning or the keys" (
+  columns: Columns,
+  rows: Rows,
+  query_words: WordCount,
+  description_words: WordCount,
+  is_settled: Bool,
+) {
+  query = "chef ".repeat(query_words)
+  description = "More. ".repeat(description_words)
+  material = study_of(ranked(query, ["Clerk"]), ranked(query, ["Chef"]), description)
+  var desk = Desk.new(material, (columns, rows))
+  _ = desk.press(if is_settled { "30" } else { "3" })
+  Fs.free_bytes = 0
+  screen = desk.press("u").text()
+  expect screen.contains("Not saved, so press it again") and screen.contains("u undo  q quit")
 }
 
 test "the screen says when the saved ratings were changed or damaged meanwhile" {
