@@ -47,11 +47,12 @@ pub fn show(edit sitting: App, edit warning: Text) {
       ui.label("{sitting.rated_now.size} rated this sitting", style: faint)
     })
 
-    match sitting.stage {
+    // This gets only the rows that are left, so a short window still has the warning and the keys.
+    ui.with_size((_, _) => match sitting.stage {
       :asking(question) => show_question(question)
       :settled(open_queries) => show_settled(open_queries)
       :revealed(text) => show_report(text)
-    }
+    })
 
     if not warning.is_empty() { ui.text(warning, style: Style { color: :red, bold: true }) }
     handle_keys(edit sitting, edit warning)
