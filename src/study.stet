@@ -88,6 +88,7 @@ fn parse_listings(text: Str) -> Listings {
 
   var listings = Listings()
   for row in csv.decode<Listing>(text, ',', cell_options) {
+    // allow(slow-guard): it looks only at the two ends of one id.
     listing = Listing { ..row, id: unicode.trim(row.id) }
     if listings.has(listing.id) {
       fail Mistake { reason: "two listings have the id \"{listing.id}\"" }
