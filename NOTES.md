@@ -3,14 +3,17 @@
 ## Open questions
 - **Should the reviewer see the best and worst final difference?** If it named the versions, the way
   that it moved after a key would show who supplied the listing. So the screen gives it for "the
-  leader", unnamed. A reviewer can still tell that the last rating helped or hurt the leader, so
-  whoever has read an unfinished `report`, which shows who leads, shouldn't do the rating. A report's
-  ranges for each query could also give hints to someone who goes on rating after seeing them.
+  leader", unnamed. A reviewer can still tell that the last rating helped or hurt the leader, and
+  undo it. So anyone who knows where one listing came from, or has read an unfinished `report`, can
+  work out the rest and choose the winner. A report's ranges for each query could also give hints to
+  someone who goes on rating after seeing them.
 - **Is a version that can no longer lose, but can still tie, the winner?** Taken as no. The questions
   go on until it's sure to finish ahead, or the score is sure to be a tie.
 - **What about a query that's still undecided when the winner is settled?** It's reported apart, as
   one that may have got worse, and the reviewer may keep rating to decide it.
 - **Which scale and weights?** The spec gives none, so README.md has the ones that were chosen.
+- **What about short exports, headings with capitals, held keys, doubtful saves, links and very long
+  queries?** REVIEWS.md says what happens now, and what could be done instead.
 
 ## Rules that must always hold
 1. A winner is never announced if some ratings of the remaining listings could take the win away.
@@ -32,7 +35,7 @@
   twice, a position twice or a gap in its positions. Two listings can't share an id.
 - A position is at most 10,000, so that scores always fit in a whole number.
 - Pairs whose weights differ equally are asked about in order of query, and then of listing id.
-- Other columns are ignored and never shown.
+- Other columns are ignored and never shown. "Description" isn't "description".
 - "The leader" is the version that the midpoint of the best and worst difference favors.
 - A query is undecided until it's known to be better, worse or the same. So the screen may count more
   undecided queries than the report lists as maybe worse.
@@ -47,6 +50,8 @@
 - If something else adds or changes a saved rating during a sitting, ratings and undo are refused,
   and the screen says to start again. A rating for the pair on the screen is just replaced, and ones
   that were removed are put back. A change that's made during a save can still be lost.
+- A link can't lead out of the folder, and ratings can't be saved if ratings.json is a link.
+- In a short window, the question is cut off from the bottom, to leave room for a warning and the keys.
 - A result that was seen is printed again on quitting. Quitting earlier prints nothing.
 - The exit code is 1 for a bad file, a busy folder or no terminal, 2 for a bad command line, and 130
   after Ctrl-C.
