@@ -50,31 +50,29 @@ one version, and then the other. While you rate, they're shown for "the leader",
 The verdict is about these queries and your ratings. It isn't a test of statistical significance.
 
 ## What's proved
-These hold for any results and ratings. They start from the rows that were read from the files, and
-stop at what a sitting hands to the screen, or at the numbers that the report is worded from.
-- **Blindness.** Two sittings whose versions have changed places hand the screen the same questions,
-  margins and counts until the result is asked for. That holds from any saved ratings, and after any
-  rating, undo, `k` or Enter, given that each save works for both or fails for both. The screen's
-  code reads no file for itself.
+These hold for any results and ratings. Reading the files, drawing the screen and wording the report
+are only tested, and that includes which version gets called old and which new.
+- **Blindness.** If the versions changed places, you'd get the same questions, margins and counts
+  until you asked for the result. That doesn't stop you working things out: the margin shows which
+  listings are on the same side, so if you know where one came from, you can tell the rest.
 - **The winner.** However the rest is rated, the difference stays within the best and worst, a
   declared winner has the higher score, and a declared tie stays one. Some ratings reach the best
   and some the worst. A sitting offers the result only when the winner can't change, and unless `k`
   was pressed, as soon as that's so.
 - **The score.** A higher position has more weight, and a pair's one rating counts for both versions.
-- **The questions.** While the winner is open, a sitting asks about the unrated pair whose weight
-  differs most between the versions, with ties going by query and listing id. It never asks about
-  one that both place alike. The listing that it gives the screen is that pair's, and the margin and
-  counts are up to date.
-- **Rating and undo.** A rating goes to the pair that's being asked about, and undo takes back this
-  sitting's latest. Neither changes another rating, and nothing changes once the result is seen.
-  The screen rates, undoes, keeps rating or reveals only at that action's key, and a rating is the
-  digit that was pressed.
-- **The queries.** One that's classed as worse is worse however the rest is rated, and any that could
-  end up worse is classed as worse or as maybe worse. After `k` the questions come from the undecided
-  queries, in the same order, until there are none. No query is then classed as maybe worse.
-- **Saving.** A rating or an undo takes effect only if the new ratings were saved, and is refused
-  only if that save failed. Nothing else writes a file. A sitting takes the folder's lock before it
-  reads the saved ratings, and starts from all that it read.
+- **The questions.** While the winner is open, you're asked about the unrated pair whose weight
+  differs most between the versions, and never about one that both place alike. The question comes
+  with that pair's listing, and its margin and counts are up to date.
+- **Rating and undo.** A rating is the digit that you pressed, and goes to the pair that's being
+  asked about. Undo takes back this sitting's latest. Neither changes another rating, and nothing
+  changes once the result is seen. Each action needs its own key.
+- **The queries.** One that's reported as worse is worse however the rest is rated, and any that
+  could end up worse is reported as worse or maybe worse. After `k` you're asked about the undecided
+  queries until none is left in doubt.
+- **Saving.** A sitting starts from all the saved ratings, and moves on from a rating or an undo only
+  once that's saved. It reads the ratings again before each save, and erases none of another pair's.
+  It refuses a change only if reading or saving fails, or it finds a rating that it didn't know.
+  Nothing else writes a file.
 
 ## What's checked at run time
 - A bad row or a damaged ratings.json is refused as it's read.
@@ -82,12 +80,12 @@ stop at what a sitting hands to the screen, or at the numbers that the report is
   inside one. An overflow would stop the program, and the proofs say nothing of a run that stops.
 
 ## What's only tested
-- That the screen draws what it's handed and each key works. Generated sittings, with `k`, undo,
-  restarts and failed saves, are compared after each key with a model that tries every rating.
+- That the screen draws what it's handed and each key acts just once. Generated sittings, with `k`,
+  undo, restarts and failed saves, are compared after each key with a model that tries every rating.
 - That the drawing is blind too, including the warning after a failed save. Such sittings are played
   twice, with the versions swapped, and every screen before the result has to match.
 - The report's words, ranges, counts and order, against the same model.
-- Reading the CSV files, and that ratings.json reads back as it was written.
+- Reading the CSV files, and that the ratings go to ratings.json and read back as they were written.
 - That an accepted rating survives a kill, a power cut or a failing disk, in simulation, and that a
   second reviewer in the same folder is turned away.
 
