@@ -179,3 +179,35 @@ test "a key doesn't erase the ratings that were restored during the sitting" wit
     expect read_file("s/ratings.json") == restored
   })
 }
+
+const example_listings: [u8] = embed "../example/listings.csv"
+const example_old: [u8] = embed "../example/old.csv"
+const example_new: [u8] = embed "../example/new.csv"
+
+const example_files: [(Str, [u8])] = [
+  ("s/listings.csv", example_listings),
+  ("s/old.csv", example_old),
+  ("s/new.csv", example_new),
+]
+
+fn with_example(scene: fn()) {
+  scenarios.run(main, autostart: false, files: example_files, scene)
+}
+
+test "the example's second screen is the same after a 0 as after a 3" with scenarios {
+  with_example(() => {
+    process = start_judging()
+    press(process, "", "At most 25 questions to go")
+    first = screen(process)
+    press(process, "0", "At most 24 questions to go")
+    second = screen(process)
+    press(process, "u", "At most 25 questions to go")
+    press(process, "3", "At most 24 questions to go")
+    expect screen(process) == second and second.contains("Data Entry Clerk")
+    expect first.contains("Night Shift Stocker") and not first.contains("margin")
+
+    report = run_command("report s").stdout
+    expect report.contains("Final difference, new minus old: -273 to +228\n")
+    expect not report.contains("Check the exports")
+  })
+}
