@@ -106,3 +106,13 @@ pub fn show_result_of_twins(edit one: App, edit other: App) {
   one.show_result()
   other.show_result()
 }
+
+// While the winner is open, what the screen is handed depends on which pairs are rated, and not on
+// their ratings. So trying a rating and undoing it says nothing of the side that a listing is on.
+pub proof fn ratings_leave_no_trace(one: App, other: App) {
+  require identical(one.material, other.material)
+  require every pair: Pair { one.given.has(pair) == other.given.has(pair) }
+  require is_open(one.material.stakes, one.given), is_open(other.material.stakes, other.given)
+
+  claim one.stage == other.stage
+}

@@ -276,3 +276,43 @@ fn blind_screens(material: Study, earlier: Ratings, steps: [Step]) -> List<List<
     if desk.sitting.stage is :revealed(_) { none } else { frame.runs() }
   })
 }
+
+test "until one is settled, sittings that give different ratings show the same screens" (
+  seed: u64,
+) {
+  var rng = random.new(seed)
+  material = study_of(random_hits(edit rng, 6, 8), random_hits(edit rng, 6, 8))
+  earlier = random_ratings(edit rng, 2, 8)
+  other_earlier: Ratings = Map.of(earlier.keys(), pair => (pair, Rating(rng.below(4))))
+  steps = List.filled_by(40, _ => random_step(edit rng))
+  other_steps = steps.map(step => with_any_rating(edit rng, step))
+
+  one = screens_until_settled(material, earlier, steps)
+  other = screens_until_settled(material, other_earlier, other_steps)
+  expect one.first_items(other.size) == other.first_items(one.size)
+}
+
+// Draws a new rating for a step that gives one.
+fn with_any_rating(edit rng: random.Rng, step: Step) -> Step {
+  match step {
+    :press("0" | "1" | "2" | "3", can_save) => :press("{rng.below(4)}", can_save)
+    else => step
+  }
+}
+
+fn screens_until_settled(
+  material: Study,
+  earlier: Ratings,
+  steps: [Step],
+) -> List<List<List<Run>>> {
+  set_disk(true)
+  saved.save(".", earlier)
+  var desk = Desk.resume(material), screens = List<List<List<Run>>>()
+  for step in [Step.restart] + steps {
+    desk.perform(step, material)
+    if desk.sitting.stage is :settled(_) { break }
+    screens.push(desk.press("").runs())
+  }
+
+  screens
+}
