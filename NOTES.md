@@ -1,12 +1,6 @@
 # Notes
 
 ## Open questions
-- **Should the reviewer see the best and worst final difference?** If it named the versions, the way
-  that it moved after a key would show who supplied the listing. So the screen gives it for "the
-  leader", unnamed. A reviewer can still tell that the last rating helped or hurt the leader, and
-  undo it. So anyone who knows where one listing came from, or has read an unfinished `report`, can
-  work out the rest and choose the winner. A report's ranges for each query could also give hints to
-  someone who goes on rating after seeing them.
 - **Is a version that can no longer lose, but can still tie, the winner?** Taken as no. The questions
   go on until it's sure to finish ahead, or the score is sure to be a tie.
 - **What about a query that's still undecided when the winner is settled?** It's reported apart, as
@@ -26,6 +20,8 @@
    worse is left out of the report.
 6. A rating that the screen has accepted is never lost, even if the program is killed.
 7. My key rates the pair on the screen, and undo takes back my latest rating. No other one changes.
+8. Two sittings that differ only in which ratings I give show the same screens, until one of them is
+   settled.
 
 ## Other rules
 - A query that's in only one results file counts as one for which the other version found nothing.
@@ -36,7 +32,6 @@
 - A position is at most 10,000, so that scores always fit in a whole number.
 - Pairs whose weights differ equally are asked about in order of query, and then of listing id.
 - Other columns are ignored and never shown. "Description" isn't "description".
-- "The leader" is the version that the midpoint of the best and worst difference favors.
 - A query is undecided until it's known to be better, worse or the same. So the screen may count more
   undecided queries than the report lists as maybe worse.
 - After seeing the result, start another sitting and press `k` to decide the remaining queries. An

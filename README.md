@@ -46,15 +46,24 @@ squares, counted up from the lowest position in either file, so with ten results
 100, 81, 64, … 4, 1. Export both versions to the same depth, and only as deep as people look.
 
 The best and worst final difference come from giving every unrated pair the rating that most helps
-one version, and then the other. While you rate, they're shown for "the leader", who isn't named.
-The verdict is about these queries and your ratings. It isn't a test of statistical significance.
+one version, and then the other. Only the result and `report` give them. The verdict is about these
+queries and your ratings. It isn't a test of statistical significance.
+
+## The hints that remain
+No screen before the result names a version or gives a score. But a reviewer who recognizes a listing
+from the live search could still learn something about the others from:
+- **When it settles.** That depends on the ratings, and `u` lets them try others.
+- **The count of undecided queries,** once the winner is settled. After `k`, so do the queries that
+  are asked about and the number of questions to go.
+- **The order of the questions.** The first listings are those that the versions place most
+  differently. The order doesn't say which version placed them higher.
 
 ## What's proved
 These hold for any results and ratings. Reading the files, drawing the screen and wording the report
 are only tested, and that includes which version gets called old and which new.
-- **Blindness.** If the versions changed places, you'd get the same questions, margins and counts
-  until you asked for the result. That doesn't stop you working things out: the margin shows which
-  listings are on the same side, so if you know where one came from, you can tell the rest.
+- **Blindness.** If the versions changed places, you'd get the same questions and counts until you
+  asked for the result. While the winner is open, they depend on which pairs are rated, and not on
+  the ratings that you gave. The hints above remain.
 - **The winner.** However the rest is rated, the difference stays within the best and worst, a
   declared winner has the higher score, and a declared tie stays one. Some ratings reach the best
   and some the worst. A sitting offers the result only when the winner can't change, and unless `k`
@@ -62,7 +71,7 @@ are only tested, and that includes which version gets called old and which new.
 - **The score.** A higher position has more weight, and a pair's one rating counts for both versions.
 - **The questions.** While the winner is open, you're asked about the unrated pair whose weight
   differs most between the versions, and never about one that both place alike. The question comes
-  with that pair's listing, and its margin and counts are up to date.
+  with that pair's listing, and its counts are up to date.
 - **Rating and undo.** A rating is the digit that you pressed, and goes to the pair that's being
   asked about. Undo takes back this sitting's latest. Neither changes another rating, and nothing
   changes once the result is seen. Each action needs its own key.
@@ -83,7 +92,8 @@ are only tested, and that includes which version gets called old and which new.
 - That the screen draws what it's handed and each key acts just once. Generated sittings, with `k`,
   undo, restarts and failed saves, are compared after each key with a model that tries every rating.
 - That the drawing is blind too, including the warning after a failed save. Such sittings are played
-  twice, with the versions swapped, and every screen before the result has to match.
+  twice, with the versions swapped, and every screen before the result has to match. They're also
+  played with other ratings, and have to match until one is settled.
 - The report's words, ranges, counts and order, against the same model.
 - Reading the CSV files, and that the ratings go to ratings.json and read back as they were written.
 - That an accepted rating survives a kill, a power cut or a failing disk, in simulation, and that a

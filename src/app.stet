@@ -7,13 +7,14 @@ import ./questions { is_next, is_worth_asking }
 import ./ratings { Pair, Rating, Ratings, can_become, with_rating, without_rating }
 import ./report
 import ./saved
-import ./score { Bounds, Stake, is_open }
+import ./score { Stake, is_open }
 import ./study { Listing, Listings, Study, is_filed_by_id }
 
 // What the reviewer wants settled. The winner comes first in either case.
 type Goal = winner | every_query
 
-pub type Progress = leader(Bounds) | open_queries(Size)
+// This holds no score, since how one moved after a rating would show which side the listing is on.
+pub type Progress = open_winner | open_queries(Size)
 
 pub data Question { pair: Pair, listing: Listing, progress: Progress, most_left: Size }
 
@@ -71,8 +72,7 @@ spec fn is_due(stage: Stage, material: Study, given: Ratings, goal: Goal) -> Boo
   if is_open(stakes, given) {
     stage is :asking(question)
       and asks_next(question, material.listings, stakes, given)
-      and question.progress is :leader(margin)
-      and score.is_leaders_margin(margin, stakes, given)
+      and question.progress is :open_winner
   } else if goal is :every_query and not queries.are_all_decided(stakes, given) {
     stage is :asking(question)
       and asks_next(question, material.listings, queries.open_stakes(stakes, given), given)
@@ -110,9 +110,8 @@ fn blind_stage(material: Study, given: Ratings, goal: Goal) -> Stage {
     (open == 0) == queries.are_all_decided(material.stakes, given)
   }
 
-  overall = score.bounds(material.stakes, given)
-  if not overall.is_settled() {
-    return ask(material.listings, material.stakes, given, :leader(overall.for_leader()))
+  if not score.bounds(material.stakes, given).is_settled() {
+    return ask(material.listings, material.stakes, given, :open_winner)
   }
 
   open = queries.undecided(material.stakes, given)

@@ -123,10 +123,9 @@ test "at every step, a sitting agrees with trying every remaining rating" (
   while app.stage is :asking(question) {
     possible = possible_differences(old_hits, new_hits, deepest, app.given)
     expect possible.any(each => each.sign() != possible[0].sign())
-    expect question.progress is :leader(shown)
-      and [(some(shown.worst), some(shown.best)), (some(-shown.best), some(-shown.worst))].has(
-        (possible.min(), possible.max())
-      )
+    expect question.progress is :open_winner
+    overall = score.bounds(app.material.stakes, app.given)
+    expect possible.min() == overall.worst and possible.max() == overall.best
     expect not app.given.has(question.pair)
     app.rate(answers[app.given.size])
   }

@@ -113,6 +113,19 @@ pub proof fn ratings_leave_no_trace(one: App, other: App) {
   require identical(one.material, other.material)
   require every pair: Pair { one.given.has(pair) == other.given.has(pair) }
   require is_open(one.material.stakes, one.given), is_open(other.material.stakes, other.given)
+  require one.stage is not :revealed(_), other.stage is not :revealed(_)
 
   claim one.stage == other.stage
+
+  spec stakes = one.material.stakes
+  prove every stake in stakes {
+    is_worth_asking(stake, one.given) == is_worth_asking(stake, other.given)
+  }
+
+  prove stakes.count(stake => is_worth_asking(stake, one.given))
+    == stakes.count(stake => is_worth_asking(stake, other.given))
+  if one.stage is :asking(a) and other.stage is :asking(b) {
+    prove is_next(b.pair, stakes, one.given)
+    prove a.pair == b.pair
+  }
 }

@@ -114,14 +114,14 @@ fn Model.moved(self, pair: Pair) -> Int {
 pub data Screen { pair: Pair?, phrases: List<Text>, undecided: Size = 0 }
 
 // Asks about the unrated pair of these queries that moved most.
-fn Model.ask(self, ranges: [Range], progress: Str) -> Screen {
+fn Model.ask(self, ranges: [Range], progress: [Text]) -> Screen {
   waiting = Set.of(@hits().map(hit => hit.pair))
     .keys()
     .filter(pair => ranges.any(range => range.query == pair.query))
     .filter(pair => @moved(pair) > 0 and not @given.has(pair))
     .sorted_by(pair => (-@moved(pair), pair.query[..], pair.listing[..]))
   pair = waiting[0]
-  Screen { pair, phrases: [pair.query, pair.listing, progress, "At most {waiting.size} question"] }
+  Screen { pair, phrases: [pair.query, pair.listing, "At most {waiting.size} question"] + progress }
 }
 
 pub fn Model.screen(self) -> Screen {
@@ -129,16 +129,13 @@ pub fn Model.screen(self) -> Screen {
 
   ranges = @ranges()
   (least, most) = overall(ranges)
-  if least.sign() != most.sign() {
-    (worst, best) = if least + most >= 0 { (least, most) } else { (-most, -least) }
-    return @ask(ranges, "margin: {with_sign(worst)} at worst, {with_sign(best)} at best")
-  }
+  if least.sign() != most.sign() { return @ask(ranges, []) }
 
   undecided = ranges.filter(range => range.least.sign() != range.most.sign())
   if undecided.is_empty() { return Screen { pair: none, phrases: ["It's settled."] } }
 
   count = " {undecided.size.with_noun("query is", "queries are")} still undecided."
-  if @keeps_rating { return @ask(undecided, count) }
+  if @keeps_rating { return @ask(undecided, [count]) }
   Screen { pair: none, phrases: ["It's settled.", count], undecided: undecided.size }
 }
 

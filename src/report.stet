@@ -45,6 +45,6 @@ fn span(change: Bounds) -> Text {
   "{signed(change.worst)} to {signed(change.best)}"
 }
 
-pub fn signed(points: Int) -> Text {
+fn signed(points: Int) -> Text {
   if points > 0 { "+{points.with_commas()}" } else { points.with_commas() }
 }

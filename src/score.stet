@@ -34,11 +34,6 @@ pub spec fn is_open(stakes: [Stake], so_far: Ratings) -> Bool {
   lowest(stakes, so_far).sign() != highest(stakes, so_far).sign()
 }
 
-pub spec fn is_leaders_margin(margin: Bounds, stakes: [Stake], so_far: Ratings) -> Bool {
-  margin.best == max(highest(stakes, so_far), -lowest(stakes, so_far))
-    and margin.worst == max(lowest(stakes, so_far), -highest(stakes, so_far))
-}
-
 pub spec fn has_each_pair_once(stakes: [Stake]) -> Bool {
   every i in 0..stakes.size {
     every j in 0..i { stakes[i].pair != stakes[j].pair }
@@ -83,19 +78,6 @@ pub fn Bounds.verdict(self) -> Verdict {
 }
 
 pub fn Bounds.is_settled(self) -> Bool { @verdict() is not :open }
-
-// Returns the bounds from the side of whichever version has the better prospects.
-pub fn Bounds.for_leader(self) -> Bounds {
-  if @best >= -@worst { self } else { @mirrored() }
-}
-
-fn Bounds.mirrored(self) -> Bounds { Bounds { worst: -@best, best: -@worst } }
-
-pub proof fn leader_is_anonymous(one: Bounds, swapped: Bounds) {
-  require swapped.worst == -one.best and swapped.best == -one.worst
-
-  claim one.for_leader() == swapped.for_leader()
-}
 
 // Rates the rest so as to help one version most. Only the proof below calls this.
 fn rate_the_rest(stakes: [Stake], so_far: Ratings, toward: Int) -> Ratings {

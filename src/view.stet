@@ -2,9 +2,8 @@
 import io
 import extra/term_ui as ui
 import extra/tui { Run, Style }
-import ./app { App, Outdated, Progress, Question }
+import ./app { App, Outdated, Question }
 import ./ratings { Rating }
-import ./report { signed }
 import ./saved
 import ./study { BadFile, Listing }
 
@@ -117,17 +116,12 @@ fn show_question(question: Question) {
 
   ui.styled_text(runs)
   ui.separator()
-  ui.text(describe(question.progress))
+  if question.progress is :open_queries(count) {
+    ui.text("The winner is settled. {still_open(count)}")
+  }
+
   ui.text("At most {question.most_left.with_noun("question", "questions")} to go", style: faint)
   ui.separator()
-}
-
-fn describe(progress: Progress) -> Text {
-  match progress {
-    :leader(margin) =>
-      "The leader's final margin: {signed(margin.worst)} at worst, {signed(margin.best)} at best"
-    :open_queries(count) => "The winner is settled. {still_open(count)}"
-  }
 }
 
 fn still_open(count: Size) -> Text {

@@ -34,12 +34,10 @@ fn screen_after(keys: Str) -> Text {
   desk.press(keys).text()
 }
 
-test "a question shows one query, one listing, the keys and the bounds" {
+test "a question shows one query, one listing, the keys and how many are left" {
   screen = screen_after("3")
-  expect screen.contains(
-    each("chef", "Clerk", "[3] Great", "-9 at worst, +21 at best", "At most 3 questions")
-  )
-  expect not screen.contains(each("Chef", "driver", "old", "new"))
+  expect screen.contains(each("chef", "Clerk", "[3] Great", "At most 3 questions"))
+  expect not screen.contains(each("Chef", "driver", "old", "new", "margin", "settled"))
 }
 
 test "other keys rate nothing" { expect screen_after("4x\r u") == screen_after("") }
