@@ -211,3 +211,52 @@ test "the example's second screen is the same after a 0 as after a 3" with scena
     expect not report.contains("Check the exports")
   })
 }
+
+fn with_heading(file: [u8], heading: Str) -> List<u8> {
+  concat([heading, file[file.find_or_end('\n')..]])
+}
+
+// Rates the example afresh, and returns each screen and then the report.
+fn play_example() -> List<Text> {
+  write_file("s/ratings.json", `{"ratings":[]}`)
+  process = start_judging()
+  var shown = List<Text>()
+  for rated, key in "001331333".chars.list() {
+    press(process, "", "{rated} rated this sitting")
+    shown.push(screen(process))
+    process.type_text("{key}")
+  }
+
+  press(process, "\r", "The new search did better.")
+  shown.push(screen(process))
+  process.type_text("q")
+  expect process.wait_for_exit(1s) == 0
+  shown + [run_command("report s").stdout]
+}
+
+test "capitals and spaces in the headings change no screen and no report" with scenarios {
+  with_example(() => {
+    usual = play_example()
+    write_file(
+      "s/listings.csv",
+      with_heading(example_listings, "ID,Title,Company,LOCATION,Pay,Description\u{a0}"),
+    )
+    write_file("s/old.csv", with_heading(example_old, "Query,Position,Listing"))
+    expect play_example() == usual
+  })
+}
+
+test "two headings for a column are refused, unless it's one that isn't read" with scenarios {
+  with_tool(() => {
+    rows = "a,Chef,aaa,bbb\nb,Clerk,,\nc,Trucker,,\nd,Golfer,,\n"
+    write_file("s/listings.csv", "id,title,description,Description\n{rows}")
+    stderr = "whichsearch: listings.csv: two columns are headed \"description\"\n"
+    expect run_command("judge s") == CommandResult { exit_code: 1, stderr }
+    expect run_command("report s") == CommandResult { exit_code: 1, stderr }
+
+    write_file("s/listings.csv", "id,title,notes,Notes\n{rows}")
+    process = start_judging()
+    press(process, "", "Chef")
+    expect not screen(process).contains("aaa") and not screen(process).contains("bbb")
+  })
+}

@@ -53,3 +53,8 @@ test "a listing needs a title and an id of its own" {
     == `listings.csv: two listings have the id "a"`
   expect refusal("chef,1,a", "id,title\na,").contains("title")
 }
+
+test "a column that's headed Description isn't dropped" {
+  listings = load_with("chef,1,a", "id,title,Description\na,Chef,Cooks").listings
+  expect listings["a"].description == "Cooks"
+}
