@@ -1,3 +1,4 @@
+import random
 import system { FakeDisk }
 
 with Fs, Disk, FileInfo, FileControl = FakeDisk.new()
@@ -57,4 +58,71 @@ test "a listing needs a title and an id of its own" {
 test "a column that's headed Description isn't dropped" {
   listings = load_with("chef,1,a", "id,title,Description\na,Chef,Cooks").listings
   expect listings["a"].description == "Cooks"
+}
+
+// Each column of a file is its heading and then its cells.
+const full_files: List<(Text, List<List<Text>>)> = [
+  (
+    "listings.csv",
+    [
+      ["id", "a", "A"],
+      ["title", "Chef", "Cook"],
+      ["company", "Inn", "Diner"],
+      ["location", "Rome", "Oslo"],
+      ["pay", "$20", "$18"],
+      ["description", "Plans", "Fries"],
+    ],
+  ),
+  ("old.csv", [["query", "chef", "Chef"], ["position", "1", "1"], ["listing", "a", "A"]]),
+  ("new.csv", [["query", "chef", "chef"], ["position", "2", "1"], ["listing", "a", "A"]]),
+]
+
+fn write_columns(name: Str, columns: [List<Text>]) {
+  var text = ""
+  for row in 0..3 {
+    csv.add_exact_row(edit text, columns.map(column => column[row]), ',')
+  }
+
+  Fs.files["s/{name}"] = text.into_bytes()
+}
+
+// Gives the heading any capitals, and any spaces around it.
+fn respelled(edit rng: random.Rng, column: [Text]) -> List<Text> {
+  spaces = ["", "", " ", "\t", "\r\n", "\u{a0}", "\u{2003}", "\u{202f}", " \u{3000}"]
+  var heading = "{spaces[rng.below(spaces.size)]}"
+  for letter in column[0].chars {
+    heading += if rng.below(3) == 0 { "{letter}".upper_ascii() } else { "{letter}" }
+  }
+
+  ["{heading}{spaces[rng.below(spaces.size)]}"] + column[1..]
+}
+
+test "every column is read, however its heading is spelled" (seed: u64) {
+  for (name, columns) in full_files { write_columns(name, columns) }
+  usual = load("s")
+
+  var rng = random.new(seed)
+  for (name, columns) in full_files {
+    var changed = columns.map(column => respelled(edit rng, column))
+
+    // These only look like columns that are read.
+    changed += [["İD", "x", "x"], ["job title", "x", "x"], ["Job Title", "x", "x"]]
+    rng.shuffle(edit changed)
+    write_columns(name, changed)
+  }
+
+  material = load("s")
+  expect material.listings == usual.listings and material.stakes == usual.stakes
+}
+
+test "any two headings for a column that's read are refused by name" (seed: u64) {
+  for (name, columns) in full_files { write_columns(name, columns) }
+
+  var rng = random.new(seed)
+  (name, columns) = full_files[rng.below(3)]
+  repeated = columns[rng.below(columns.size)]
+  var changed = (columns + [repeated]).map(column => respelled(edit rng, column))
+  rng.shuffle(edit changed)
+  write_columns(name, changed)
+  expect load("s") fails BadFile { name, reason: "two columns are headed \"{repeated[0]}\"" }
 }
