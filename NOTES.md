@@ -31,7 +31,8 @@
   twice, a position twice or a gap in its positions. Two listings can't share an id.
 - A position is at most 10,000, so that scores always fit in a whole number.
 - Pairs whose weights differ equally are asked about in order of query, and then of listing id.
-- Other columns are ignored and never shown. "Description" isn't "description".
+- Other columns are ignored and never shown. Two of them are refused only if their headings are
+  exactly the same, and not empty.
 - A query is undecided until it's known to be better, worse or the same. So the screen may count more
   undecided queries than the report lists as maybe worse.
 - After seeing the result, start another sitting and press `k` to decide the remaining queries. An

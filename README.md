@@ -40,6 +40,9 @@ Put three UTF-8 CSV files in a folder, as in example/. The ratings are saved the
 | listings.csv | `id` and `title`, and any of `company`, `location`, `pay` and `description` |
 | old.csv, new.csv | `query`, `position` (from 1) and `listing` (an id) |
 
+Headings may have any capitals from A to Z, and any kind of space around them. A file with two
+headings for one of these columns is refused.
+
 ## The score
 A version's score is the sum of each result's rating times its position's weight. The weights are
 squares, counted up from the lowest position in either file, so with ten results a query they're

@@ -83,11 +83,42 @@ fn read_file<T: Owned>(
   }
 }
 
+// Finds T's columns whatever capitals and spaces their headings have. Other headings are left as
+// they are, so "notes" and "Notes" don't clash.
+fn parse_rows<T: csv.Csv + Owned>(text: Str) -> List<T> {
+  columns = csv.column_names<T>()
+  var top = csv.reader(text, ',')
+  _ = top.next()
+  for column in columns {
+    if top.row.count(heading => plain_heading(heading) == column) > 1 {
+      fail Mistake { reason: "two columns are headed \"{column}\"" }
+    }
+  }
+
+  var reader = csv.named_reader(text, ',')
+  reader.rename_columns(heading => {
+    if columns.has(plain_heading(heading)) { plain_heading(heading) } else { heading }
+  })
+
+  // This refuses a missing column even if there are no rows, and gives the headings' own line.
+  var headings = "\n".repeat(top.line - 1)
+  csv.add_exact_row(edit headings, reader.names, ',')
+  var rows = csv.decode<T>(headings, ',', cell_options)
+  while reader.next() {
+    // A spreadsheet saves a blank row as commas.
+    if reader.row.any(cell => not cell.is_empty()) { rows.push(reader.decode<T>(cell_options)) }
+  }
+
+  rows
+}
+
+fn plain_heading(heading: Str) -> Text { unicode.trim(heading).lower_ascii() }
+
 fn parse_listings(text: Str) -> Listings {
   claim if succeeds { is_filed_by_id(result) }
 
   var listings = Listings()
-  for row in csv.decode<Listing>(text, ',', cell_options) {
+  for row in parse_rows<Listing>(text) {
     // allow(slow-guard): it looks only at the two ends of one id.
     listing = Listing { ..row, id: unicode.trim(row.id) }
     if listings.has(listing.id) {
@@ -105,7 +136,7 @@ fn parse_listings(text: Str) -> Listings {
 fn parse_results(text: Str, listings: Listings) -> List<Hit> {
   claim if succeeds { has_listing_of_each(listings, result) }
 
-  hits = csv.decode<ResultRow>(text, ',', cell_options).map(row => Hit {
+  hits = parse_rows<ResultRow>(text).map(row => Hit {
     pair: Pair { query: unicode.trim(row.query), listing: unicode.trim(row.listing) },
     position: row.position,
   })

@@ -126,3 +126,14 @@ test "any two headings for a column that's read are refused by name" (seed: u64)
   write_columns(name, changed)
   expect load("s") fails BadFile { name, reason: "two columns are headed \"{repeated[0]}\"" }
 }
+
+test "a missing column is named even with no rows, and a spreadsheet's blank row is skipped" {
+  expect refusal("chef,1,a", "ID,Name\n").starts_with("listings.csv: title: there's no column")
+  expect refusal("chef,1,a", "").starts_with("listings.csv: id: there's no column")
+  expect refusal(",,\nchef,1,a", "ID,Title\n,\na,Chef") == "accepted"
+}
+
+test "a mistake's line counts the line breaks before and inside the headings" {
+  expect refusal("chef,1,a", "\n\nID,Name\na,Chef").ends_with("on line 3")
+  expect refusal("chef,1,a", "id,\"Title\n\"\na,").ends_with("on line 3")
+}
