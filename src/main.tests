@@ -260,3 +260,61 @@ test "two headings for a column are refused, unless it's one that isn't read" wi
     expect not screen(process).contains("aaa") and not screen(process).contains("bbb")
   })
 }
+
+test "an export that's cut short is pointed out in the result, and not before" with scenarios {
+  with_example(() => {
+    write_file(
+      "s/new.csv",
+      "query,position,listing\nnight shift nurse,1,101\nnight shift nurse,2,102\n",
+    )
+    process = start_judging()
+    press(process, "", "0 rated this sitting")
+    press(process, "2", "1 rated this sitting")
+    press(process, "2", "It's settled.")
+    expect not process.terminal_output().contains("exports")
+
+    beginning = """
+      The old search did better.
+      Final difference, new minus old: -478 to -16
+      Pairs rated: 2 of 24
+      Check the exports. Deepest position: old 4, new 2.
+      Check the exports. Queries in one file only: old 5, new 0.
+
+      Queries that got worse: 2 of 6
+      """
+    press(process, "\r", "The old search did better.")
+    for line in beginning.lines() { expect screen(process).contains(line) }
+    process.type_text("q")
+    expect process.wait_for_exit(1s) == 0 and screen(process).starts_with(beginning)
+    expect run_command("report s").stdout.starts_with(beginning)
+  })
+}
+
+fn report_on(old_rows: Str, new_rows: Str) -> CommandResult {
+  write_file("s/old.csv", "query,position,listing\n{old_rows}")
+  write_file("s/new.csv", "query,position,listing\n{new_rows}")
+  run_command("report s")
+}
+
+test "a deeper export is pointed out before the winner is settled" with scenarios {
+  stdout = """
+    The winner isn't settled yet.
+    Final difference, new minus old: 0 to +3
+    Pairs rated: 0 of 2
+    Check the exports. Deepest position: old 1, new 2.
+
+    Queries that got worse: 0 of 1
+
+    """
+  with_tool(() => {
+    expect report_on("chef,1,a", "chef,1,a\nchef,2,b") == CommandResult { stdout }
+  })
+}
+
+test "a query that the files spell differently is in each of them only" with scenarios {
+  with_tool(() => {
+    lines = report_on("chef,1,a\nnurse,1,b", "Chef,1,a\nnurse,1,b").stdout.lines()
+    expect lines.filter(line => line.contains("exports"))
+      == ["Check the exports. Queries in one file only: old 1, new 1."]
+  })
+}
