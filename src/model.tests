@@ -85,6 +85,7 @@ pub fn Model.report_lines(self) -> List<Text> {
     "Final difference, new minus old: {in_words(least, most)}",
     "Pairs rated: {pairs.count(pair => @given.has(pair))} of {pairs.size}",
   ]
+  lines += @export_warnings()
 
   worse = ranges.filter(range => range.most < 0)
   lines += section("Queries that got worse", worse, ranges.size)
@@ -95,6 +96,26 @@ pub fn Model.report_lines(self) -> List<Text> {
 
   lines
 }
+
+fn Model.export_warnings(self) -> List<Text> {
+  var lines = List<Text>()
+  old_deepest = @old_hits.map(hit => hit.position).max() else 0
+  new_deepest = @new_hits.map(hit => hit.position).max() else 0
+  if old_deepest != new_deepest {
+    lines.push("Check the exports. Deepest position: old {old_deepest}, new {new_deepest}.")
+  }
+
+  // Each of a file's queries has just one result at the top.
+  old_only = @old_hits.count(hit => hit.position == 1 and lacks_query(@new_hits, hit))
+  new_only = @new_hits.count(hit => hit.position == 1 and lacks_query(@old_hits, hit))
+  if old_only + new_only > 0 {
+    lines.push("Check the exports. Queries in one file only: old {old_only}, new {new_only}.")
+  }
+
+  lines
+}
+
+fn lacks_query(hits: [Hit], of: Hit) -> Bool { hits.all(hit => hit.pair.query != of.pair.query) }
 
 fn section(title: Str, ranges: [Range], query_count: Size) -> List<Text> {
   ["{title}: {ranges.size} of {query_count}"]
