@@ -22,6 +22,7 @@
 7. My key rates the pair on the screen, and undo takes back my latest rating. No other one changes.
 8. Two sittings that differ only in which ratings I give show the same screens, until one of them is
    settled.
+9. The warnings about exports never change a score, a question or the winner.
 
 ## Other rules
 - A query that's in only one results file counts as one for which the other version found nothing.

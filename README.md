@@ -43,6 +43,16 @@ Put three UTF-8 CSV files in a folder, as in example/. The ratings are saved the
 Headings may have any capitals from A to Z, and any kind of space around them. A file with two
 headings for one of these columns is refused.
 
+Run `report` once before anyone rates. A broken export looks like a worse search, so the result and
+`report` warn if the files differ in their deepest position, or if either has a query that the other
+lacks:
+
+    Check the exports. Deepest position: old 4, new 2.
+    Check the exports. Queries in one file only: old 5, new 0.
+
+A search can really find less, so nothing is refused and no score changes. A query that merely has
+fewer results in one file goes unnoticed.
+
 ## The score
 A version's score is the sum of each result's rating times its position's weight. The weights are
 squares, counted up from the lowest position in either file, so with ten results a query they're
@@ -97,7 +107,7 @@ are only tested, and that includes which version gets called old and which new.
 - That the drawing is blind too, including the warning after a failed save. Such sittings are played
   twice, with the versions swapped, and every screen before the result has to match. They're also
   played with other ratings, and have to match until one is settled.
-- The report's words, ranges, counts and order, against the same model.
+- The report's words, ranges, counts, order and warnings about exports, against the same model.
 - Reading the CSV files, and that the ratings go to ratings.json and read back as they were written.
 - That an accepted rating survives a kill, a power cut or a failing disk, in simulation, and that a
   second reviewer in the same folder is turned away.

@@ -37,7 +37,7 @@ pub type App {
 
   // The screen is never out of date.
   claim match @stage {
-    :revealed(text) => text == report.write(@material.stakes, @given)
+    :revealed(text) => text == report.write(@material.stakes, @material.coverage, @given)
     else => is_due(@stage, @material, @given, @goal)
   }
 
@@ -237,5 +237,7 @@ pub fn App.show_result(edit self) {
   claim identical(self, App { ..old self, stage: @stage })
   claim if (old @stage) is :settled(_) { @stage is :revealed(_) } else { @stage == old @stage }
 
-  if @stage is :settled(_) { @stage = :revealed(report.write(@material.stakes, @given)) }
+  if @stage is :settled(_) {
+    @stage = :revealed(report.write(@material.stakes, @material.coverage, @given))
+  }
 }

@@ -70,7 +70,8 @@ fn judge(folder: Path) -> u8 {
 }
 
 fn print_report(folder: Path) -> u8 {
-  io.write_stdout(report.write(study.load(folder).stakes, saved.load(folder)))
+  material = study.load(folder)
+  io.write_stdout(report.write(material.stakes, material.coverage, saved.load(folder)))
   0
 }
 

@@ -4,8 +4,10 @@ import ./model { Model }
 import ./ratings { Pair, Rating }
 import ./samples { random_hits, random_ratings }
 
+const even = Coverage { old_depth: 2, new_depth: 2, old_only: 0, new_only: 0 }
+
 // Each row is a query, the swing of one of its listings, and that listing's rating.
-fn report_on(rows: [(Str, Int, Rating?)]) -> Text {
+fn report_on(rows: [(Str, Int, Rating?)], covered: Coverage = even) -> Text {
   var stakes = List<Stake>(), so_far = Ratings()
   for at, (query, swing, rating) in rows {
     pair = Pair { query, listing: "{at}" }
@@ -13,7 +15,7 @@ fn report_on(rows: [(Str, Int, Rating?)]) -> Text {
     if rating is some(given) { so_far[pair] = given }
   }
 
-  write(stakes, so_far)
+  write(stakes, covered, so_far)
 }
 
 test "the queries that got worse are listed apart from those that may have, worst first" {
@@ -51,6 +53,17 @@ test "it says so if nothing got worse" {
   expect report_on([("q", 1, 1)]).ends_with("\nQueries that got worse: 0 of 1\n")
 }
 
+test "the warnings about exports have commas, and change nothing else in the report" {
+  uneven = Coverage { old_depth: 10_000, new_depth: 1000, old_only: 1234, new_only: 56_789 }
+  warnings = """
+    Check the exports. Deepest position: old 10,000, new 1,000.
+    Check the exports. Queries in one file only: old 1,234, new 56,789.
+
+    """
+  rows: [(Str, Int, Rating?)] = [("q", -1, 1)]
+  expect report_on(rows, uneven) == report_on(rows).replace("1\n\n", "1\n{warnings}\n")
+}
+
 test "a query can't send codes to the terminal" {
   expect not report_on([("\x1b[2J", -1, 1)]).contains("\x1b")
 }
@@ -61,6 +74,7 @@ test "every line and range agrees with trying every remaining rating" (seed: u64
   new_hits = random_hits(edit rng, 4, 4)
   given = random_ratings(edit rng, 4, 4)
 
-  lines = write(compare(old_hits, new_hits), given).lines().filter(line => not line.is_blank())
+  text = write(compare(old_hits, new_hits), Coverage.of(old_hits, new_hits), given)
+  lines = text.lines().filter(line => not line.is_blank())
   expect lines.map(line => "{line.trim()}") == Model { old_hits, new_hits, given }.report_lines()
 }

@@ -3,6 +3,7 @@ import csv
 import io
 import unicode
 import ./comparison { compare }
+import ./coverage { Coverage }
 import ./ranking { Hit, Position }
 import ./ratings { Pair }
 import ./score { Stake, has_each_pair_once }
@@ -26,7 +27,11 @@ ResultRow is csv.Csv
 
 pub type Listings = Map<Text, Listing>
 
-pub type Study { pub readonly listings: Listings, pub readonly stakes: List<Stake> }
+pub type Study {
+  pub readonly listings: Listings,
+  pub readonly stakes: List<Stake>,
+  pub readonly coverage: Coverage,
+}
   claim is_filed_by_id(@listings)
   claim every stake in @stakes { @listings.has(stake.pair.listing) }
   claim has_each_pair_once(@stakes)
@@ -45,7 +50,7 @@ pub fn Study.new(take listings: Listings, old_hits: [Hit], new_hits: [Hit]) -> S
 
   claim identical(result.listings, listings) and result.stakes == compare(old_hits, new_hits)
 
-  Study { listings, stakes: compare(old_hits, new_hits) }
+  Study { listings, stakes: compare(old_hits, new_hits), coverage: Coverage.of(old_hits, new_hits) }
 }
 
 // A mistake in a file, in words for the person who has to mend it.
