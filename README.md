@@ -76,7 +76,8 @@ These hold for any results and ratings. Reading the files, drawing the screen an
 are only tested, and that includes which version gets called old and which new.
 - **Blindness.** If the versions changed places, you'd get the same questions and counts until you
   asked for the result. While the winner is open, they depend on which pairs are rated, and not on
-  the ratings that you gave. The hints above remain.
+  the ratings that you gave. The hints above remain. A key can put nothing in the warning line but
+  the outcome of an attempt to save, whose wording is only tested.
 - **The winner.** However the rest is rated, the difference stays within the best and worst, a
   declared winner has the higher score, and a declared tie stays one. Some ratings reach the best
   and some the worst. A sitting offers the result only when the winner can't change, and unless `k`
@@ -107,6 +108,8 @@ are only tested, and that includes which version gets called old and which new.
 - That the drawing is blind too, including the warning after a failed save. Such sittings are played
   twice, with the versions swapped, and every screen before the result has to match. They're also
   played with other ratings, and have to match until one is settled.
+- That no other key breaks blindness. Each key that the screen listens for, even one that's added
+  later, and each on a US keyboard, is pressed with the versions both ways round.
 - The report's words, ranges, counts, order and warnings about exports, against the same model.
 - Reading the CSV files, and that the ratings go to ratings.json and read back as they were written.
 - That an accepted rating survives a kill, a power cut or a failing disk, in simulation, and that a

@@ -318,3 +318,21 @@ test "a query that the files spell differently is in each of them only" with sce
       == ["Check the exports. Queries in one file only: old 1, new 1."]
   })
 }
+
+test "on the example, no key shows that the files have been exchanged" with scenarios {
+  with_example(() => {
+    write_file("t/listings.csv", example_listings)
+    write_file("t/old.csv", example_new)
+    write_file("t/new.csv", example_old)
+    one = start_judging()
+    other = start_command("judge t", has_terminal: true)
+    for key in ["h", "?", "\t", "1", "h"] {
+      one.type_text(key)
+      other.type_text(key)
+      scenarios.wait(1s)
+      expect screen(one) == screen(other)
+    }
+
+    expect screen(one).contains("Data Entry Clerk")
+  })
+}

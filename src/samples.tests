@@ -17,13 +17,17 @@ pub fn study_of(old_hits: [Hit], new_hits: [Hit], description: Text? = none) -> 
   Study.new(Map.of(ids, id => (id, Listing { id, title: id, description })), old_hits, new_hits)
 }
 
+pub fn small_old() -> List<Hit> {
+  ranked("chef", ["Clerk"]) + ranked("driver", ["Trucker", "Golfer"])
+}
+
+pub fn small_new() -> List<Hit> {
+  ranked("chef", ["Chef"]) + ranked("driver", ["Golfer", "Trucker"])
+}
+
 // The questions are Chef (+4), Clerk (-4), Golfer (+3) and Trucker (-3), in that order.
 pub fn small_study(description: Text? = none) -> Study {
-  study_of(
-    ranked("chef", ["Clerk"]) + ranked("driver", ["Trucker", "Golfer"]),
-    ranked("chef", ["Chef"]) + ranked("driver", ["Golfer", "Trucker"]),
-    description,
-  )
+  study_of(small_old(), small_new(), description)
 }
 
 // Generated results use few names, so that the two versions often overlap.

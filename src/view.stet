@@ -60,6 +60,9 @@ pub fn show(edit sitting: App, edit warning: Text) {
 }
 
 fn handle_keys(edit sitting: App, edit warning: Text) {
+  // No key can use the warning to say anything but why a change wasn't saved.
+  claim warning == old warning or warning.is_empty() or attempt returned warning
+
   if sitting.stage is :asking(_) {
     for answer in Answer.all {
       if ui.is_pressed(:char(answer.key)) { warning = attempt(() => sitting.rate(answer.rating)) }

@@ -1,8 +1,12 @@
 import random
 import system { FakeDisk }
 import ./model { Model }
+import ./ranking { Hit }
 import ./ratings { Ratings }
-import ./samples { Job, Query, hits_of, random_hits, random_ratings, ranked, small_study, study_of }
+import ./samples {
+  Job, Query, hits_of, random_hits, random_ratings, ranked, small_new, small_old, small_study,
+  study_of,
+}
 import ./saved
 import ./study { Study }
 
@@ -313,4 +317,54 @@ fn screens_until_settled(
   }
 
   screens
+}
+
+// Two sittings whose versions have changed places.
+type Twins { one: Desk, other: Desk }
+
+fn Twins.new(first: [Hit], second: [Hit], keys: Str = "") -> Twins {
+  var one = Desk.new(study_of(first, second))
+  _ = one.press(keys)
+  var other = Desk.new(study_of(second, first))
+  _ = other.press(keys)
+  Twins { one, other }
+}
+
+// Checks that the event leaves both with the same screen. Returns them as they are then, or none if
+// it ended their rating.
+fn Twins.after(take self, event: tui.Event) -> Twins? {
+  expect @one.blind_screen_after(event) == @other.blind_screen_after(event)
+  if @one.session.has_quit() or @one.sitting.stage is :revealed(_) { none } else { self }
+}
+
+fn Desk.blind_screen_after(edit self, event: tui.Event) -> List<List<Run>>? {
+  io.remove("ratings.json")  // Otherwise it would find its twin's ratings.
+  @session.send_event(event)
+  frame = @press("")
+  if @sitting.stage is :revealed(_) { none } else { frame.runs() }
+}
+
+// The keys come from the screen itself, so one that's added later is tried too.
+test "every key that the screen listens for is blind" (seed: u64) {
+  var rng = random.new(seed)
+  var twins = Twins.new(random_hits(edit rng, 4, 3), random_hits(edit rng, 4, 3))
+  for _ in 0..40 {
+    events = twins.one.session.active_events()
+    expect twins.other.session.active_events() == events
+    if twins.after(events[rng.below(events.size)]) is some(next) { twins = next }
+  }
+}
+
+test "at each stage, the screen's own keys and all of a keyboard's are blind" {
+  twins = Twins.new(small_old(), small_new(), each("", "3", "30", "30k", "30k03"))
+  for event in twins.one.session.active_events() { _ = twins.after(event) }
+
+  // A screen doesn't list the keys that it takes by `ui.on_event` or `ui.intercept_keys`.
+  var keys: List<tui.Key> = [:enter, :tab, :backspace, :escape, :insert, :delete]
+  keys += [:up, :down, :left, :right, :home, :end, :page_up, :page_down]
+  for number in 1..=12 { keys.push(:function(number)) }
+  for code in 32..127 { keys.push(:char(Char(u8(code)))) }
+  for key in keys {
+    for mods in [tui.Mods.plain, :shift, :alt, :ctrl] { _ = twins.after(:key(key, mods)) }
+  }
 }
