@@ -1,13 +1,7 @@
 # Notes
 
 ## Open questions
-- **Is a version that can no longer lose, but can still tie, the winner?** Taken as no. The questions
-  go on until it's sure to finish ahead, or the score is sure to be a tie.
-- **What about a query that's still undecided when the winner is settled?** It's reported apart, as
-  one that may have got worse, and the reviewer may keep rating to decide it.
-- **Which scale and weights?** The spec gives none, so README.md has the ones that were chosen.
-- **What about short exports, headings with capitals, held keys, doubtful saves, links and very long
-  queries?** REVIEWS.md says what happens now, and what could be done instead.
+None.
 
 ## Rules that must always hold
 1. A winner is never announced if some ratings of the remaining listings could take the win away.
@@ -25,6 +19,9 @@
 9. The warnings about exports never change a score, a question or the winner.
 
 ## Other rules
+- A version that can no longer lose, but can still tie, hasn't won. The questions go on until it's
+  sure to finish ahead, or the score is sure to be a tie.
+- A query that's still undecided when the winner is settled is reported apart, if it may be worse.
 - A query that's in only one results file counts as one for which the other version found nothing.
 - Queries and ids are compared exactly, apart from any kind of space around them. "Nurse" isn't
   "nurse".
@@ -49,6 +46,7 @@
   that were removed are put back. A change that's made during a save can still be lost.
 - A link can't lead out of the folder, and ratings can't be saved if ratings.json is a link.
 - In a short window, the question is cut off from the bottom, to leave room for a warning and the keys.
+- A query that's too long for the window is cut off, and doesn't scroll.
 - A result that was seen is printed again on quitting. Quitting earlier prints nothing.
 - The exit code is 1 for a bad file, a busy folder or no terminal, 2 for a bad command line, and 130
   after Ctrl-C.

@@ -17,6 +17,9 @@ and reports the queries that got worse.
 | Enter | Once the winner is settled, shows the result and ends this sitting's rating |
 | `q` | Quits. Each rating is already saved, and the next sitting carries on |
 
+Every key counts, even a held one, so you can type ahead. If you rate a listing by accident, `u` takes
+it back.
+
 With sensible ratings, the example is settled after about nine questions:
 
     The new search did better.

@@ -17,7 +17,9 @@ small windows, a failing sync, a 1 MB description and a million results a versio
 3. **In a short window, a failed save gives no warning.** At 80 by 12, press `3` while saves fail.
    NOTES.md promises a warning, but the screen doesn't change. The line of keys is missing too.
 
-### For the owner to decide
+### Put to the owner, and since settled
+The first three were fixed, and the owner chose to keep the rest. This is what the review found.
+
 1. **The margin on the screen lets a reviewer work out the versions.** Rating 3, reading the margin
    and pressing `u` shows which side a listing is on. Told only that the example's first listing is
    the old search's, a script that read just the screen made either version win in eight ratings.
@@ -41,7 +43,8 @@ small windows, a failing sync, a 1 MB description and a million results a versio
    and leaves the listing one row. It could scroll, as the listing does.
 
 ### What the claims permit
-- Blindness means that swapping the versions changes nothing, which permits the first point above.
+- Blindness means that swapping the versions changes nothing, which permitted the first point above.
+  Another claim now rules that out.
 - Each of these slips passed `stet prove`, and was caught by tests: exchanging old.csv and new.csv,
   saving the ratings over old.csv, taking a lock that lets others in, and rating twice at one key.
 - A key took 10.4 ms for one version's listings and 10.3 ms for the other's, with a spread of 1 ms
