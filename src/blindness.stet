@@ -124,8 +124,5 @@ pub proof fn ratings_leave_no_trace(one: App, other: App) {
 
   prove stakes.count(stake => is_worth_asking(stake, one.given))
     == stakes.count(stake => is_worth_asking(stake, other.given))
-  if one.stage is :asking(a) and other.stage is :asking(b) {
-    prove is_next(b.pair, stakes, one.given)
-    prove a.pair == b.pair
-  }
+  if one.stage is :asking(a) and other.stage is :asking(b) { prove a.pair == b.pair }
 }
