@@ -23,6 +23,9 @@ pub fn show(edit sitting: App, edit warning: Text) {
   // The screen can't get around the sitting by reading the results for itself.
   claim never uses files except [saved.load, saved.save]
 
+  // No key can use the warning to say anything but why a change wasn't saved.
+  claim warning == old warning or warning.is_empty() or attempt returned warning
+
   // A rating is the digit that was pressed, and each other action needs its own key.
   claim before App.rate(_, rating) {
     last ui.is_pressed(key: key) returned true
@@ -60,9 +63,6 @@ pub fn show(edit sitting: App, edit warning: Text) {
 }
 
 fn handle_keys(edit sitting: App, edit warning: Text) {
-  // No key can use the warning to say anything but why a change wasn't saved.
-  claim warning == old warning or warning.is_empty() or attempt returned warning
-
   if sitting.stage is :asking(_) {
     for answer in Answer.all {
       if ui.is_pressed(:char(answer.key)) { warning = attempt(() => sitting.rate(answer.rating)) }
