@@ -17,8 +17,8 @@ and reports the queries that got worse.
 | Enter | Once the winner is settled, shows the result and ends this sitting's rating |
 | `q` | Quits. Each rating is already saved, and the next sitting carries on |
 
-Every key counts, even a held one, so you can type ahead. If you rate a listing by accident, `u` takes
-it back.
+Every key counts, even a held one, so you can type ahead. If you rate a listing by accident, `u`
+takes it back.
 
 With sensible ratings, the example is settled after about nine questions:
 
@@ -66,13 +66,14 @@ one version, and then the other. Only the result and `report` give them. The ver
 queries and your ratings. It isn't a test of statistical significance.
 
 ## The hints that remain
-No screen before the result names a version or gives a score. But a reviewer who recognizes a listing
-from the live search could still learn something about the others from:
+No screen before the result names a version or gives a score. But a reviewer who recognizes a
+listing from the live search could still learn something about the others from:
 - **When it settles.** That depends on the ratings, and `u` lets them try others.
-- **The count of undecided queries,** once the winner is settled. After `k`, so do the queries that
-  are asked about and the number of questions to go.
+- **The count of undecided queries,** once the winner is settled. After `k`, the queries that are
+  asked about and the number of questions to go depend on the ratings too.
 - **The order of the questions.** The first listings are those that the versions place most
   differently. The order doesn't say which version placed them higher.
+- **An earlier `report` or result,** if they've seen one. Someone else should check the exports.
 
 ## What's proved
 These hold for any results and ratings. Reading the files, drawing the screen and wording the report
