@@ -7,6 +7,7 @@ import ./mirror {
 }
 import ./queries { open_stakes }
 import ./ranking { Hit }
+import ./traffic { Traffic }
 
 spec fn are_swapped(one: Study, other: Study) -> Bool {
   identical(one.listings, other.listings) and are_mirrored(one.stakes, other.stakes)
@@ -26,14 +27,15 @@ pub proof fn start_as_twins(
   listings: Listings,
   first: [Hit],
   second: [Hit],
+  traffic: Traffic?,
   given: Ratings,
 ) {
   require is_filed_by_id(listings)
   require study.has_listing_of_each(listings, first), study.has_listing_of_each(listings, second)
 
   claim are_twins(
-    App.new(folder, Study.new(listings, first, second), given),
-    App.new(folder, Study.new(listings, second, first), given),
+    App.new(folder, Study.new(listings, first, second, traffic), given),
+    App.new(folder, Study.new(listings, second, first, traffic), given),
   )
 
   swapping_mirrors(first, second)

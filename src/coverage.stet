@@ -15,7 +15,7 @@ pub fn Coverage.of(old_hits: [Hit], new_hits: [Hit]) -> Coverage {
   }
 }
 
-fn queries_in(hits: [Hit]) -> Set<Text> {
+pub fn queries_in(hits: [Hit]) -> Set<Text> {
   var found = Set<Text>()
   for hit in hits { found.add(hit.pair.query) }
   found

@@ -336,3 +336,55 @@ test "on the example, no key shows that the files have been exchanged" with scen
     expect screen(one).contains("Data Entry Clerk")
   })
 }
+
+// For each query, the old version finds only listing a, and the new one only b.
+fn with_three_queries(scene: fn()) {
+  with_tool(() => {
+    write_file("s/listings.csv", "id,title\na,Job A\nb,Job B\nc,Job C\n")
+    write_file("s/old.csv", "query,position,listing\nchef,1,a\nnurse,1,a\nwelder,1,a\n")
+    write_file("s/new.csv", "query,position,listing\nchef,1,b\nnurse,1,b\nwelder,1,b\n")
+    scene()
+  })
+}
+
+fn write_searches(rows: Str) { write_file("s/searches.csv", "query,searches\n{rows}") }
+
+// Checks that both commands refuse searches.csv in the same words, and save nothing.
+fn searches_refusal() -> Text {
+  refused = run_command("report s")
+  expect refused.exit_code == 1 and refused.stdout == "" and refused.stderr.contains("searches.csv")
+  expect run_command("judge s") == refused
+
+  process = start_judging()
+  process.type_text("3q")
+  expect process.wait_for_exit(1s) == 1 and read_file("s/ratings.json") is none
+  refused.stderr
+}
+
+test "a bad count is refused, even for a query that isn't in the results" with scenarios {
+  with_three_queries(() => {
+    for count in ["-1", "2.5", "many", "1000000001", ""] {
+      write_searches("chef,{count}\nnurse,1\nwelder,1\n")
+      expect searches_refusal().contains("line 2")
+      write_searches("chef,1\nnurse,1\nwelder,1\nplumber,{count}\n")
+      expect searches_refusal().contains("line 5")
+    }
+  })
+}
+
+test "counts that leave out a query, or give none a say, are refused" with scenarios {
+  with_three_queries(() => {
+    write_searches("nurse,1\nChef,1\n")
+    expect searches_refusal() == "whichsearch: searches.csv: it has no row for the query \"chef\"\n"
+    write_searches("chef,0\nnurse,0\nwelder,0\nplumber,7\n")
+    expect searches_refusal().contains("all have 0 searches")
+  })
+}
+
+test "a searches.csv that's empty or a folder is refused" with scenarios {
+  (path, reason) = each(("s/searches.csv", "no column"), ("s/searches.csv/inside", "folder"))
+  with_three_queries(() => {
+    write_file(path, "")
+    expect searches_refusal().contains(reason)
+  })
+}

@@ -3,6 +3,7 @@ import random
 import ./ranking { Hit }
 import ./ratings { Pair, Ratings }
 import ./study { Listing, Study }
+import ./traffic { Traffic }
 
 pub fn ranked(query: Str, listings: [Str]) -> List<Hit> {
   List.filled_by(listings.size, at => Hit {
@@ -12,9 +13,19 @@ pub fn ranked(query: Str, listings: [Str]) -> List<Hit> {
 }
 
 // A listing's id is also its title.
-pub fn study_of(old_hits: [Hit], new_hits: [Hit], description: Text? = none) -> Study {
+pub fn study_of(
+  old_hits: [Hit],
+  new_hits: [Hit],
+  description: Text? = none,
+  traffic: Traffic? = none,
+) -> Study {
   ids = (old_hits + new_hits).map(hit => hit.pair.listing)
-  Study.new(Map.of(ids, id => (id, Listing { id, title: id, description })), old_hits, new_hits)
+  Study.new(
+    Map.of(ids, id => (id, Listing { id, title: id, description })),
+    old_hits,
+    new_hits,
+    traffic,
+  )
 }
 
 pub fn small_old() -> List<Hit> {

@@ -1,12 +1,13 @@
-// Reads the team's three files: listings.csv, old.csv and new.csv.
+// Reads the team's files: listings.csv, old.csv, new.csv and any searches.csv.
 import csv
 import io
 import unicode
 import ./comparison { compare }
-import ./coverage { Coverage }
+import ./coverage { Coverage, queries_in }
 import ./ranking { Hit, Position }
 import ./ratings { Pair }
 import ./score { Stake, has_each_pair_once }
+import ./traffic { Searches, Traffic }
 
 pub type Filled = Text where not unicode.trim(it).is_empty(), "can't be blank"
 
@@ -25,12 +26,19 @@ Listing is csv.Csv
 data ResultRow { query: Filled, position: Position, listing: Filled }
 ResultRow is csv.Csv
 
+// This limits one row. A query's rows may add up to more.
+type Count = Int where 0 <= it <= 1_000_000_000
+
+data SearchRow { query: Filled, searches: Count }
+SearchRow is csv.Csv
+
 pub type Listings = Map<Text, Listing>
 
 pub type Study {
   pub readonly listings: Listings,
   pub readonly stakes: List<Stake>,
   pub readonly coverage: Coverage,
+  pub readonly traffic: Traffic?,
 }
   claim is_filed_by_id(@listings)
   claim every stake in @stakes { @listings.has(stake.pair.listing) }
@@ -44,13 +52,23 @@ pub spec fn has_listing_of_each(listings: Listings, hits: [Hit]) -> Bool {
   every hit in hits { listings.has(hit.pair.listing) }
 }
 
-pub fn Study.new(take listings: Listings, old_hits: [Hit], new_hits: [Hit]) -> Study {
+pub fn Study.new(
+  take listings: Listings,
+  old_hits: [Hit],
+  new_hits: [Hit],
+  take traffic: Traffic?,
+) -> Study {
   proved require is_filed_by_id(listings)
   proved require has_listing_of_each(listings, old_hits) and has_listing_of_each(listings, new_hits)
 
   claim identical(result.listings, listings) and result.stakes == compare(old_hits, new_hits)
 
-  Study { listings, stakes: compare(old_hits, new_hits), coverage: Coverage.of(old_hits, new_hits) }
+  Study {
+    listings,
+    stakes: compare(old_hits, new_hits),
+    coverage: Coverage.of(old_hits, new_hits),
+    traffic,
+  }
 }
 
 // A mistake in a file, in words for the person who has to mend it.
@@ -68,7 +86,13 @@ pub fn load(folder: Path) -> Study {
   listings = read_file(folder, "listings.csv", parse_listings)
   old_hits = read_file(folder, "old.csv", text => parse_results(text, listings))
   new_hits = read_file(folder, "new.csv", text => parse_results(text, listings))
-  Study.new(listings, old_hits, new_hits)
+  Study.new(listings, old_hits, new_hits, load_traffic(folder, old_hits, new_hits))
+}
+
+fn load_traffic(folder: Path, old_hits: [Hit], new_hits: [Hit]) -> Traffic? {
+  // A broken link fails to read as a missing file does, but mustn't pass for one.
+  if not io.exists("{folder}/searches.csv") { return none }
+  read_file(folder, "searches.csv", text => parse_searches(text, old_hits, new_hits))
 }
 
 fn read_file<T: Owned>(
@@ -171,4 +195,25 @@ fn ranking_flaw(hits: [Hit]) -> Text? {
   }
 
   none
+}
+
+// No message names a version, since the reviewer may see it.
+fn parse_searches(text: Str, old_hits: [Hit], new_hits: [Hit]) -> Traffic {
+  wanted = queries_in(old_hits).union(queries_in(new_hits))
+  var traffic = Traffic { by_query: Map<Text, Searches>(), in_file: 0 }
+  for row in parse_rows<SearchRow>(text) {
+    query = unicode.trim(row.query)
+    if wanted.has(query) { traffic.by_query.get_or_insert(query, 0) += row.searches }
+    traffic.in_file += row.searches
+  }
+
+  if wanted.keys().filter(query => not traffic.by_query.has(query)).min() is some(query) {
+    fail Mistake { reason: "it has no row for the query \"{query}\"" }
+  }
+
+  if traffic.in_results() == 0 {
+    fail Mistake { reason: "the queries in the results files all have 0 searches" }
+  }
+
+  traffic
 }

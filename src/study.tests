@@ -1,3 +1,4 @@
+import file_details
 import random
 import system { FakeDisk }
 
@@ -75,6 +76,7 @@ const full_files: List<(Text, List<List<Text>>)> = [
   ),
   ("old.csv", [["query", "chef", "Chef"], ["position", "1", "1"], ["listing", "a", "A"]]),
   ("new.csv", [["query", "chef", "chef"], ["position", "2", "1"], ["listing", "a", "A"]]),
+  ("searches.csv", [["query", "chef", "Chef"], ["searches", "7", "20"]]),
 ]
 
 fn write_columns(name: Str, columns: [List<Text>]) {
@@ -113,13 +115,14 @@ test "every column is read, however its heading is spelled" (seed: u64) {
 
   material = load("s")
   expect material.listings == usual.listings and material.stakes == usual.stakes
+  expect material.traffic == usual.traffic and usual.traffic?.in_file == 27
 }
 
 test "any two headings for a column that's read are refused by name" (seed: u64) {
   for (name, columns) in full_files { write_columns(name, columns) }
 
   var rng = random.new(seed)
-  (name, columns) = full_files[rng.below(3)]
+  (name, columns) = full_files[rng.below(full_files.size)]
   repeated = columns[rng.below(columns.size)]
   var changed = (columns + [repeated]).map(column => respelled(edit rng, column))
   rng.shuffle(edit changed)
@@ -136,4 +139,71 @@ test "a missing column is named even with no rows, and a spreadsheet's blank row
 test "a mistake's line counts the line breaks before and inside the headings" {
   expect refusal("chef,1,a", "\n\nID,Name\na,Chef").ends_with("on line 3")
   expect refusal("chef,1,a", "id,\"Title\n\"\na,").ends_with("on line 3")
+}
+
+// The old version has the query "chef", and the new one has "nurse" and "baker".
+const other_queries = "nurse,1,a\nbaker,1,b"
+
+fn traffic_from(searches: Str) -> Traffic? {
+  Fs.files["s/searches.csv"] = searches.bytes
+  load_with(other_queries).traffic
+}
+
+fn searches_refusal(rows: Str) -> Text {
+  Fs.files["s/searches.csv"] = "query,searches\n{rows}".into_bytes()
+  refusal(other_queries)
+}
+
+test "searches.csv is optional" { expect load_with("chef,1,a").traffic is none }
+
+test "a query's rows add up, and other queries count only toward the file's total" {
+  rows = "chef,3,Mon\nplumber,50,Mon\n,,\nnurse, 0 ,Mon\nbaker,1,Mon\n\nchef\u{a0},4,Tue\n"
+  expect traffic_from("query,searches,day\n{rows}")
+    == Traffic { by_query: Map.of_pairs([("chef", 7), ("nurse", 0), ("baker", 1)]), in_file: 58 }
+}
+
+test "the limit on a count is for one row" {
+  rows = "chef,1000000000\nchef,1000000000\nnurse,0\nbaker,0"
+  expect traffic_from("query,searches\n{rows}")?.in_results() == 2_000_000_000
+}
+
+test "a bad row of searches is reported with its line, whatever its query" {
+  query = each("chef", "plumber")
+  count = each("-1", "2.5", "many", "1000000001", "99999999999999999999", "", "1,000", "\"1,000\"")
+  reason = searches_refusal("{query},{count}\nchef,1\nnurse,1\nbaker,1")
+  expect reason.starts_with("searches.csv: ") and reason.contains("line 2")
+  expect searches_refusal(" ,1").contains("can't be blank")
+}
+
+test "the first query that searches.csv lacks is named, whichever version has it" {
+  expect searches_refusal("") == `searches.csv: it has no row for the query "baker"`
+  expect searches_refusal("baker,1") == `searches.csv: it has no row for the query "chef"`
+  expect searches_refusal("baker,1\nchef,1") == `searches.csv: it has no row for the query "nurse"`
+}
+
+test "some query in the results has to be searched" {
+  expect searches_refusal("chef,0\nnurse,0\nbaker,0\nplumber,7")
+    == "searches.csv: the queries in the results files all have 0 searches"
+  expect searches_refusal("chef,0\nnurse,0\nbaker,1") == "accepted"
+}
+
+test "a searches.csv that can't be read isn't taken for a missing one" {
+  _ = load_with("chef,1,a")
+  match each("broken link", "denied", "not text") {
+    "broken link" => file_details.make_symlink("gone.csv", "s/searches.csv")
+    "denied" => {
+      Fs.files["s/searches.csv"] = "query,searches\nchef,1".bytes
+      Fs.denied = ["s/searches.csv"]
+    }
+    else => Fs.files["s/searches.csv"] = [0xff]
+  }
+
+  message = {
+    _ = load("s")
+    "accepted"
+  } catch io.Error(error) {
+    "{error}"
+  }
+
+  expect message.contains("searches.csv")
 }

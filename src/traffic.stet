@@ -1,0 +1,8 @@
+// How often each query is searched.
+
+pub type Searches = Int where it >= 0
+
+// `by_query` has just the queries in the results files, and `in_file` is all of searches.csv.
+pub data Traffic { by_query: Map<Text, Searches>, in_file: Searches }
+
+pub fn Traffic.in_results(self) -> Int { @by_query.values().sum() }
