@@ -388,3 +388,27 @@ test "a searches.csv that's empty or a folder is refused" with scenarios {
     expect searches_refusal().contains(reason)
   })
 }
+
+// The only query is "chef", with the most searches that a row can give. The versions share no
+// listing.
+fn write_deep_study(old_depth: Size, new_depth: Size) {
+  ids = List.filled_by(old_depth + new_depth, at => "{at}")
+  write_file("s/listings.csv", "id,title\n{ids.map(id => "{id},Job\n").join("")}")
+  write_file("s/old.csv", chef_results(ids[..old_depth]))
+  write_file("s/new.csv", chef_results(ids[old_depth..]))
+  write_searches("chef,1000000000\n")
+}
+
+fn chef_results(ids: [Text]) -> Text {
+  var text = "query,position,listing\n"
+  for above, id in ids { text += "chef,{above + 1},{id}\n" }
+  text
+}
+
+test "counts that could make either score too large are refused" with scenarios {
+  (old_depth, new_depth) = each((1000, 1000), (10_000, 10_000), (1000, 1), (1, 1000))
+  with_tool(() => {
+    write_deep_study(old_depth, new_depth)
+    expect searches_refusal().ends_with("a score could be over 1,000,000,000,000,000,000\n")
+  })
+}

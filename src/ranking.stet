@@ -1,8 +1,13 @@
 // One version's search results, and what each position is worth.
-import ./ratings { Pair, Ratings }
+import ./ratings { Pair, Ratings, top_rating }
+import ./traffic { Traffic, searches_of }
 
-// The limit keeps a score far inside an Int, for as many results as fit in memory.
+// The limit keeps the score of a single search far inside an Int, for as many results as fit in
+// memory.
 pub type Position = Int where 1 <= it <= 10_000
+
+// This does the same for a score that's weighted by searches.
+pub const max_score = 1_000_000_000_000_000_000
 
 pub data Hit { pair: Pair, position: Position }
 
@@ -40,6 +45,25 @@ pub spec fn weight_given(hits: [Hit], deepest: Int, pair: Pair) -> Int {
 // A version's score when the rating is over. A pair that `final` leaves out counts as rated 0.
 pub spec fn final_score(hits: [Hit], deepest: Int, final: Ratings) -> Int {
   hits.sum(hit => exact_weight(hit.position, deepest) * (final.get(hit.pair) else 0))
+}
+
+// A version's score with every rating 3.
+pub spec fn top_score(hits: [Hit], deepest: Int, traffic: Traffic?) -> Int {
+  hits.sum(hit => 3 * exact_weight(hit.position, deepest) * searches_of(traffic, hit.pair.query))
+}
+
+pub fn score_fits(hits: [Hit], deepest: Int, traffic: Traffic?) -> Bool {
+  claim result == (top_score(hits, deepest, traffic) <= 1_000_000_000_000_000_000)
+
+  var room = max_score
+  for hit in hits {
+    per_search = top_rating * weight(hit.position, deepest)
+    part = per_search.checked_mul(searches_of(traffic, hit.pair.query)) else return false
+    if part > room { return false }
+    room -= part
+  }
+
+  true
 }
 
 pub proof fn higher_counts_for_more(higher: Position, lower: Position, deepest: Position) {

@@ -3,7 +3,7 @@ import random
 import ./ranking { Hit }
 import ./ratings { Pair, Ratings }
 import ./study { Listing, Study }
-import ./traffic { Traffic }
+import ./traffic { Searches, Traffic }
 
 pub fn ranked(query: Str, listings: [Str]) -> List<Hit> {
   List.filled_by(listings.size, at => Hit {
@@ -26,6 +26,10 @@ pub fn study_of(
     new_hits,
     traffic,
   )
+}
+
+pub fn traffic_of(counts: [(Text, Searches)]) -> Traffic {
+  Traffic { by_query: Map.of_pairs(counts), in_file: counts.sum(count => count.1) }
 }
 
 pub fn small_old() -> List<Hit> {

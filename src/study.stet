@@ -4,7 +4,7 @@ import io
 import unicode
 import ./comparison { compare }
 import ./coverage { Coverage, queries_in }
-import ./ranking { Hit, Position }
+import ./ranking { Hit, Position, depth, max_score, score_fits }
 import ./ratings { Pair }
 import ./score { Stake, has_each_pair_once }
 import ./traffic { Searches, Traffic }
@@ -213,6 +213,11 @@ fn parse_searches(text: Str, old_hits: [Hit], new_hits: [Hit]) -> Traffic {
 
   if traffic.in_results() == 0 {
     fail Mistake { reason: "the queries in the results files all have 0 searches" }
+  }
+
+  deepest = max(depth(old_hits), depth(new_hits))
+  if not score_fits(old_hits, deepest, traffic) or not score_fits(new_hits, deepest, traffic) {
+    fail Mistake { reason: "with these counts, a score could be over {max_score.with_commas()}" }
   }
 
   traffic

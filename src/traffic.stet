@@ -6,3 +6,10 @@ pub type Searches = Int where it >= 0
 pub data Traffic { by_query: Map<Text, Searches>, in_file: Searches }
 
 pub fn Traffic.in_results(self) -> Int { @by_query.values().sum() }
+
+// Without searches.csv every query counts once. A query that the file lacks has no searches, though
+// such a file is refused.
+pub fn searches_of(traffic: Traffic?, query: Text) -> Searches {
+  some(counted) = traffic else return 1
+  counted.by_query.get(query) else 0
+}
