@@ -33,7 +33,8 @@ pub type App {
   pub readonly stage: Stage,
 }
   // Whatever has been rated or undone, the questions go on while the winner is open.
-  claim @stage is :asking(_) or score.bounds(@material.stakes, @given).verdict() is not :open
+  claim @stage is :asking(_)
+    or score.bounds(@material.stakes, @given, :all_searches).verdict() is not :open
 
   // The screen is never out of date.
   claim match @stage {
@@ -69,7 +70,7 @@ spec fn agree_except(one: Ratings, other: Ratings, pair: Pair) -> Bool {
 // winner is open, and then, if that's the goal, until no query is undecided.
 spec fn is_due(stage: Stage, material: Study, given: Ratings, goal: Goal) -> Bool {
   stakes = material.stakes
-  if is_open(stakes, given) {
+  if is_open(stakes, given, :all_searches) {
     stage is :asking(question)
       and asks_next(question, material.listings, stakes, given)
       and question.progress is :open_winner
@@ -101,7 +102,7 @@ pub fn App.new(take folder: Path, take material: Study, take given: Ratings) -> 
 
 fn blind_stage(material: Study, given: Ratings, goal: Goal) -> Stage {
   // The result is offered only when the winner is settled, and by default as soon as it is.
-  spec is_settled = score.bounds(material.stakes, given).is_settled()
+  spec is_settled = score.bounds(material.stakes, given, :all_searches).is_settled()
   claim if not is_settled { result is :asking(_) }
   claim if is_settled and goal is :winner { result is :settled(_) }
 
@@ -110,7 +111,7 @@ fn blind_stage(material: Study, given: Ratings, goal: Goal) -> Stage {
     (open == 0) == queries.are_all_decided(material.stakes, given)
   }
 
-  if not score.bounds(material.stakes, given).is_settled() {
+  if not score.bounds(material.stakes, given, :all_searches).is_settled() {
     return ask(material.listings, material.stakes, given, :open_winner)
   }
 

@@ -124,7 +124,7 @@ test "at every step, a sitting agrees with trying every remaining rating" (
     possible = possible_differences(old_hits, new_hits, deepest, app.given)
     expect possible.any(each => each.sign() != possible[0].sign())
     expect question.progress is :open_winner
-    overall = score.bounds(app.material.stakes, app.given)
+    overall = score.bounds(app.material.stakes, app.given, :all_searches)
     expect possible.min() == overall.worst and possible.max() == overall.best
     expect not app.given.has(question.pair)
     app.rate(answers[app.given.size])

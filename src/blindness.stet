@@ -21,7 +21,7 @@ spec fn are_twins(one: App, other: App) -> Bool {
     and (one.stage is :revealed(_)) == (other.stage is :revealed(_))
 }
 
-// This holds whatever ratings were saved earlier.
+// This holds whatever the counts are, and whatever ratings were saved earlier.
 pub proof fn start_as_twins(
   folder: Path,
   listings: Listings,
@@ -38,7 +38,7 @@ pub proof fn start_as_twins(
     App.new(folder, Study.new(listings, second, first, traffic), given),
   )
 
-  swapping_mirrors(first, second)
+  swapping_mirrors(first, second, traffic)
 }
 
 // These are all that other modules can read of a sitting.
@@ -51,7 +51,7 @@ pub proof fn twins_look_alike(one: App, other: App) {
   spec stakes = one.material.stakes
   spec swapped = other.material.stakes
   spec given = one.given
-  bounds_are_mirrored(stakes, swapped, given)
+  bounds_are_mirrored(stakes, swapped, given, :all_searches)
   same_undecided(stakes, swapped, given)
   if one.stage is :settled(a) and other.stage is :settled(b) {
     same_count(stakes, swapped, given, a, b)
@@ -114,7 +114,8 @@ pub fn show_result_of_twins(edit one: App, edit other: App) {
 pub proof fn ratings_leave_no_trace(one: App, other: App) {
   require identical(one.material, other.material)
   require every pair: Pair { one.given.has(pair) == other.given.has(pair) }
-  require is_open(one.material.stakes, one.given), is_open(other.material.stakes, other.given)
+  require is_open(one.material.stakes, one.given, :all_searches)
+  require is_open(other.material.stakes, other.given, :all_searches)
   require one.stage is not :revealed(_), other.stage is not :revealed(_)
 
   claim one.stage == other.stage

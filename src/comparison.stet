@@ -1,14 +1,16 @@
 // Sets the two versions' results side by side.
-import ./ranking { Hit, depth, final_score, weight, weight_given }
+import ./ranking { Hit, depth, final_score, weight, weight_given, worth }
 import ./ratings { Pair, Ratings, can_become }
 import ./score { Stake, difference, has_each_pair_once }
+import ./traffic { Traffic, searches_of }
 
 // Returns one stake for each pair that either version found.
-pub fn compare(old_hits: [Hit], new_hits: [Hit]) -> List<Stake> {
+pub fn compare(old_hits: [Hit], new_hits: [Hit], traffic: Traffic?) -> List<Stake> {
   spec bottom = max(depth(old_hits), depth(new_hits))
   claim every final: Ratings {
-    difference(result, final)
-      == final_score(new_hits, bottom, final) - final_score(old_hits, bottom, final)
+    difference(result, final, :all_searches)
+      == final_score(new_hits, bottom, traffic, final)
+        - final_score(old_hits, bottom, traffic, final)
   }
 
   claim has_each_pair_once(result)
@@ -22,26 +24,33 @@ pub fn compare(old_hits: [Hit], new_hits: [Hit]) -> List<Stake> {
       == weight_given(new_hits, bottom, stake.pair) - weight_given(old_hits, bottom, stake.pair)
   }
 
+  claim every stake in result { stake.searches == searches_of(traffic, stake.pair.query) }
+
   deepest = max(depth(old_hits), depth(new_hits))
   var swings = Map<Pair, Int>()
   add_version(edit swings, new_hits, deepest, sign: 1)
   add_version(edit swings, old_hits, deepest, sign: -1)
-  swings.entry_list().map(entry => Stake { pair: entry.key, swing: entry.value })
+  swings.entry_list().map(entry => Stake {
+    pair: entry.key,
+    swing: entry.value,
+    searches: searches_of(traffic, entry.key.query),
+  })
 }
 
 pub spec fn finds(hits: [Hit], pair: Pair) -> Bool {
   any hit in hits { hit.pair == pair }
 }
 
-spec fn total(swings: Map<Pair, Int>, final: Ratings) -> Int {
-  swings.entry_list().sum(entry => entry.value * (final.get(entry.key) else 0))
+spec fn total(swings: Map<Pair, Int>, traffic: Traffic?, final: Ratings) -> Int {
+  swings.entry_list().sum(entry => entry.value * worth(entry.key, traffic, final))
 }
 
 fn add_version(edit swings: Map<Pair, Int>, hits: [Hit], deepest: Int, sign: Int) {
   require sign == 1 or sign == -1
 
-  claim every final: Ratings {
-    total(swings, final) == total(old swings, final) + sign * final_score(hits, deepest, final)
+  claim every traffic: Traffic?, final: Ratings {
+    total(swings, traffic, final)
+      == total(old swings, traffic, final) + sign * final_score(hits, deepest, traffic, final)
   }
 
   claim every pair: Pair {
@@ -59,8 +68,9 @@ fn add_version(edit swings: Map<Pair, Int>, hits: [Hit], deepest: Int, sign: Int
 }
 
 fn add_swing(edit swings: Map<Pair, Int>, pair: Pair, amount: Int) {
-  claim every final: Ratings {
-    total(swings, final) == total(old swings, final) + amount * (final.get(pair) else 0)
+  claim every traffic: Traffic?, final: Ratings {
+    total(swings, traffic, final)
+      == total(old swings, traffic, final) + amount * worth(pair, traffic, final)
   }
 
   swings[pair] = (swings.get(pair) else 0) + amount
@@ -68,13 +78,19 @@ fn add_swing(edit swings: Map<Pair, Int>, pair: Pair, amount: Int) {
 
 // No way of rating the rest overturns a verdict. This is in terms of each version's own score, so
 // it doesn't take the stakes or the bounds on trust.
-pub proof fn verdict_stands(old_hits: [Hit], new_hits: [Hit], so_far: Ratings, final: Ratings) {
+pub proof fn verdict_stands(
+  old_hits: [Hit],
+  new_hits: [Hit],
+  traffic: Traffic?,
+  so_far: Ratings,
+  final: Ratings,
+) {
   require can_become(so_far, final)
 
   spec deepest = max(depth(old_hits), depth(new_hits))
-  spec old_score = final_score(old_hits, deepest, final)
-  spec new_score = final_score(new_hits, deepest, final)
-  claim match score.bounds(compare(old_hits, new_hits), so_far).verdict() {
+  spec old_score = final_score(old_hits, deepest, traffic, final)
+  spec new_score = final_score(new_hits, deepest, traffic, final)
+  claim match score.bounds(compare(old_hits, new_hits, traffic), so_far, :all_searches).verdict() {
     :new_wins => new_score > old_score
     :old_wins => old_score > new_score
     :tie => old_score == new_score

@@ -1,7 +1,7 @@
 import ./samples { ranked }
 
 fn swings_of(old_hits: [Hit], new_hits: [Hit]) -> Text {
-  stakes = compare(old_hits, new_hits)
+  stakes = compare(old_hits, new_hits, none)
   stakes.map(stake => "{stake.pair.query} {stake.pair.listing} {stake.swing}").sorted().join(", ")
 }
 
@@ -19,4 +19,4 @@ test "a short list uses the same weights as a long one" {
     == "chef a 0, chef b -4, chef c -1"
 }
 
-expect compare([], []).is_empty()
+expect compare([], [], none).is_empty()

@@ -412,3 +412,11 @@ test "counts that could make either score too large are refused" with scenarios 
     expect searches_refusal().ends_with("a score could be over 1,000,000,000,000,000,000\n")
   })
 }
+
+test "the deepest study that such counts allow has an exact difference" with scenarios {
+  with_tool(() => {
+    write_deep_study(999, 999)
+    expect run_command("report s").stdout.lines()[1]
+      == "Final difference, new minus old: -998,500,500,000,000,000 to +998,500,500,000,000,000"
+  })
+}

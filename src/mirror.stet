@@ -5,9 +5,12 @@ import ./queries { counts_undecided, is_undecided, open_stakes, stakes_of }
 import ./questions { is_next, is_worth_asking }
 import ./ranking { Hit }
 import ./ratings { Pair, Ratings }
-import ./score { Stake, has_each_pair_once, highest, is_open, lowest }
+import ./score { Scale, Stake, exact_swing, has_each_pair_once, highest, is_open, lowest }
+import ./traffic { Traffic }
 
-spec fn is_opposite(x: Stake, y: Stake) -> Bool { x.pair == y.pair and x.swing == -y.swing }
+spec fn is_opposite(x: Stake, y: Stake) -> Bool {
+  x.pair == y.pair and x.swing == -y.swing and x.searches == y.searches
+}
 
 spec fn has_opposites_in(one: [Stake], other: [Stake]) -> Bool {
   every x in one {
@@ -22,8 +25,8 @@ pub spec fn are_mirrored(one: [Stake], other: [Stake]) -> Bool {
     and has_opposites_in(other, one)
 }
 
-pub proof fn swapping_mirrors(first: [Hit], second: [Hit]) {
-  claim are_mirrored(compare(first, second), compare(second, first))
+pub proof fn swapping_mirrors(first: [Hit], second: [Hit], traffic: Traffic?) {
+  claim are_mirrored(compare(first, second, traffic), compare(second, first, traffic))
 }
 
 // Takes a stake and its opposite out of the two sums, until none is left.
@@ -53,24 +56,24 @@ proof fn still_mirrored(one: [Stake], other: [Stake], i: Int, j: Int) {
   claim are_mirrored(one.without(i), other.without(j))
 }
 
-pub proof fn bounds_are_mirrored(one: [Stake], other: [Stake], so_far: Ratings) {
+pub proof fn bounds_are_mirrored(one: [Stake], other: [Stake], so_far: Ratings, scale: Scale) {
   require are_mirrored(one, other)
 
-  claim lowest(one, so_far) == -highest(other, so_far)
-  claim highest(one, so_far) == -lowest(other, so_far)
-  claim is_open(one, so_far) == is_open(other, so_far)
+  claim lowest(one, so_far, scale) == -highest(other, so_far, scale)
+  claim highest(one, so_far, scale) == -lowest(other, so_far, scale)
+  claim is_open(one, so_far, scale) == is_open(other, so_far, scale)
 
   same_sum(
     one,
     other,
-    x => x.swing * score.extreme_rating(x, so_far, -1),
-    y => -(y.swing * score.extreme_rating(y, so_far, 1)),
+    x => exact_swing(x, scale) * score.extreme_rating(x, so_far, -1),
+    y => -(exact_swing(y, scale) * score.extreme_rating(y, so_far, 1)),
   )
   same_sum(
     one,
     other,
-    x => x.swing * score.extreme_rating(x, so_far, 1),
-    y => -(y.swing * score.extreme_rating(y, so_far, -1)),
+    x => exact_swing(x, scale) * score.extreme_rating(x, so_far, 1),
+    y => -(exact_swing(y, scale) * score.extreme_rating(y, so_far, -1)),
   )
 }
 
@@ -109,7 +112,7 @@ proof fn same_query_status(one: [Stake], other: [Stake], so_far: Ratings, query:
 
   // One query's stakes are mirrored too, so the same holds of them as of the whole study.
   filters_are_mirrored(one, other, x => x.pair.query == query, y => y.pair.query == query)
-  bounds_are_mirrored(stakes_of(one, query), stakes_of(other, query), so_far)
+  bounds_are_mirrored(stakes_of(one, query), stakes_of(other, query), so_far, :one_search)
 }
 
 pub proof fn same_undecided(one: [Stake], other: [Stake], so_far: Ratings) {

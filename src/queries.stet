@@ -1,4 +1,4 @@
-// How each query did by itself.
+// How each query did by itself, in a single search.
 import ./questions { is_worth_asking, open_has_a_question }
 import ./ratings { Ratings, can_become }
 import ./score { Bounds, Stake, bounds, difference, is_open }
@@ -10,12 +10,12 @@ pub spec fn stakes_of(stakes: [Stake], query: Text) -> [Stake] {
 }
 
 spec fn final_change(stakes: [Stake], query: Text, final: Ratings) -> Int {
-  difference(stakes_of(stakes, query), final)
+  difference(stakes_of(stakes, query), final, :one_search)
 }
 
 // Says that a query isn't yet known to be better, worse or the same.
 pub spec fn is_undecided(stakes: [Stake], query: Text, so_far: Ratings) -> Bool {
-  is_open(stakes_of(stakes, query), so_far)
+  is_open(stakes_of(stakes, query), so_far, :one_search)
 }
 
 pub spec fn are_all_decided(stakes: [Stake], so_far: Ratings) -> Bool {
@@ -46,7 +46,8 @@ pub fn findings(stakes: [Stake], so_far: Ratings) -> List<Finding> {
   }
 
   claim every finding in result {
-    finding.change == bounds(stakes.filter(stake => stake.pair.query == finding.query), so_far)
+    finding.change
+      == bounds(stakes.filter(stake => stake.pair.query == finding.query), so_far, :one_search)
   }
 
   claim every finding in result {
@@ -54,7 +55,10 @@ pub fn findings(stakes: [Stake], so_far: Ratings) -> List<Finding> {
   }
 
   by_query = stakes.group_by(stake => stake.pair.query).entry_list()
-  by_query.map(group => Finding { query: group.key, change: bounds(group.value, so_far) })
+  by_query.map(group => Finding {
+    query: group.key,
+    change: bounds(group.value, so_far, :one_search),
+  })
 }
 
 // Asking only about the queries that may be worse would tell the reviewer which way their ratings
@@ -114,6 +118,6 @@ pub proof fn undecided_has_a_question(stakes: [Stake], so_far: Ratings) {
       any stake in open_stakes(stakes, so_far) { is_worth_asking(stake, so_far) }
     }
   } by {
-    open_has_a_question(stakes_of(stakes, query), so_far)
+    open_has_a_question(stakes_of(stakes, query), so_far, :one_search)
   }
 }

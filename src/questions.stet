@@ -1,6 +1,6 @@
 // Chooses what to ask the reviewer.
 import ./ratings { Pair, Ratings }
-import ./score { Stake, bounds, is_open }
+import ./score { Scale, Stake, bounds, is_open }
 
 pub spec fn is_worth_asking(stake: Stake, so_far: Ratings) -> Bool {
   stake.swing != 0 and not so_far.has(stake.pair)
@@ -49,12 +49,12 @@ pub fn remaining(stakes: [Stake], so_far: Ratings) -> List<Stake> {
   stakes.filter(stake => stake.swing != 0 and not so_far.has(stake.pair))
 }
 
-pub proof fn never_run_out_early(stakes: [Stake], so_far: Ratings) {
-  claim if next(stakes, so_far) is none { bounds(stakes, so_far).is_settled() }
+pub proof fn never_run_out_early(stakes: [Stake], so_far: Ratings, scale: Scale) {
+  claim if next(stakes, so_far) is none { bounds(stakes, so_far, scale).is_settled() }
 }
 
-pub proof fn open_has_a_question(stakes: [Stake], so_far: Ratings) {
-  claim if is_open(stakes, so_far) {
+pub proof fn open_has_a_question(stakes: [Stake], so_far: Ratings, scale: Scale) {
+  claim if is_open(stakes, so_far, scale) {
     any stake in stakes { is_worth_asking(stake, so_far) }
   }
 }

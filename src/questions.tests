@@ -1,7 +1,7 @@
 import ./ratings { Pair }
 
-fn stake_of(query: Str, listing: Str, swing: Int) -> Stake {
-  Stake { pair: Pair { query, listing }, swing }
+fn stake_of(query: Str, listing: Str, swing: Int, searches: Size = 1) -> Stake {
+  Stake { pair: Pair { query, listing }, swing, searches }
 }
 
 // Answers every question, and returns them in the order that they were asked.

@@ -42,9 +42,15 @@ pub spec fn weight_given(hits: [Hit], deepest: Int, pair: Pair) -> Int {
   hits.sum(hit => if hit.pair == pair { exact_weight(hit.position, deepest) } else { 0 })
 }
 
-// A version's score when the rating is over. A pair that `final` leaves out counts as rated 0.
-pub spec fn final_score(hits: [Hit], deepest: Int, final: Ratings) -> Int {
-  hits.sum(hit => exact_weight(hit.position, deepest) * (final.get(hit.pair) else 0))
+// What each unit of a pair's weight adds to a score. A pair that `final` leaves out counts as rated
+// 0.
+pub spec fn worth(pair: Pair, traffic: Traffic?, final: Ratings) -> Int {
+  searches_of(traffic, pair.query) * (final.get(pair) else 0)
+}
+
+// A version's score when the rating is over.
+pub spec fn final_score(hits: [Hit], deepest: Int, traffic: Traffic?, final: Ratings) -> Int {
+  hits.sum(hit => exact_weight(hit.position, deepest) * worth(hit.pair, traffic, final))
 }
 
 // A version's score with every rating 3.

@@ -14,7 +14,7 @@ table headline(verdict: Verdict) -> Str {
 }
 
 pub fn write(stakes: [Stake], covered: Coverage, so_far: Ratings) -> Text {
-  overall = score.bounds(stakes, so_far)
+  overall = score.bounds(stakes, so_far, :all_searches)
   rated = stakes.count(stake => so_far.has(stake.pair))
   findings = queries.findings(stakes, so_far)
     .sorted_by(finding => (finding.change.worst, finding.change.best, finding.query[..]))

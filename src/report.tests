@@ -2,7 +2,7 @@ import random
 import ./comparison { compare }
 import ./model { Model }
 import ./ratings { Pair, Rating }
-import ./samples { random_hits, random_ratings }
+import ./samples { random_hits, random_ratings, ranked, traffic_of }
 
 const even = Coverage { old_depth: 2, new_depth: 2, old_only: 0, new_only: 0 }
 
@@ -11,7 +11,7 @@ fn report_on(rows: [(Str, Int, Rating?)], covered: Coverage = even) -> Text {
   var stakes = List<Stake>(), so_far = Ratings()
   for at, (query, swing, rating) in rows {
     pair = Pair { query, listing: "{at}" }
-    stakes.push(Stake { pair, swing })
+    stakes.push(Stake { pair, swing, searches: 1 })
     if rating is some(given) { so_far[pair] = given }
   }
 
@@ -74,7 +74,18 @@ test "every line and range agrees with trying every remaining rating" (seed: u64
   new_hits = random_hits(edit rng, 4, 4)
   given = random_ratings(edit rng, 4, 4)
 
-  text = write(compare(old_hits, new_hits), Coverage.of(old_hits, new_hits), given)
+  text = write(compare(old_hits, new_hits, none), Coverage.of(old_hits, new_hits), given)
   lines = text.lines().filter(line => not line.is_blank())
   expect lines.map(line => "{line.trim()}") == Model { old_hits, new_hits, given }.report_lines()
+}
+
+test "the winner goes by the searches, and each query's range by a single one" {
+  old_hits = ranked("chef", ["a"]) + ranked("nurse", ["b"])
+  new_hits = ranked("chef", ["b"]) + ranked("nurse", ["a"])
+  stakes = compare(old_hits, new_hits, traffic_of([("chef", 2), ("nurse", 100)]))
+  given: Ratings =
+    Map.of(old_hits + new_hits, hit => (hit.pair, if hit.pair.listing == "b" { 3 } else { 0 }))
+  text = write(stakes, even, given)
+  expect text.starts_with("The old search did better.\nFinal difference, new minus old: -294\n")
+  expect text.contains("Queries that got worse: 1 of 2\n  -3  ")
 }

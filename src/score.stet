@@ -1,9 +1,27 @@
 // The difference between the two versions' scores, and when its sign is settled. A difference is
 // always the new version's score less the old one's.
 import ./ratings { Pair, Rating, Ratings, can_become, top_rating }
+import ./traffic { Searches }
 
-// What rides on one pair. Each point of its rating adds `swing` to the difference.
-pub data Stake { pair: Pair, swing: Int }
+// What rides on one pair. Each point of its rating adds `swing` to the difference, for each of its
+// query's searches.
+pub data Stake { pair: Pair, swing: Int, searches: Searches }
+
+// The winner goes by all the searches, and each query's own range by one.
+pub type Scale = all_searches | one_search
+
+pub spec fn exact_swing(stake: Stake, scale: Scale) -> Int {
+  if scale is :all_searches { stake.swing * stake.searches } else { stake.swing }
+}
+
+pub fn Stake.swing_over(self, scale: Scale) -> Int {
+  claim result == exact_swing(self, scale)
+
+  match scale {
+    :all_searches => @swing * @searches
+    :one_search => @swing
+  }
+}
 
 // The lowest and the highest that the final difference can be.
 pub data Bounds { worst: Int, best: Int }
@@ -11,8 +29,8 @@ pub data Bounds { worst: Int, best: Int }
 pub type Verdict = new_wins | old_wins | tie | open
 
 // The difference when the rating is over. A pair that `final` leaves out counts as rated 0.
-pub spec fn difference(stakes: [Stake], final: Ratings) -> Int {
-  stakes.sum(stake => stake.swing * (final.get(stake.pair) else 0))
+pub spec fn difference(stakes: [Stake], final: Ratings, scale: Scale) -> Int {
+  stakes.sum(stake => exact_swing(stake, scale) * (final.get(stake.pair) else 0))
 }
 
 // The rating that a pair has, or else the one that most helps the new version (`toward` is 1) or
@@ -21,17 +39,17 @@ pub spec fn extreme_rating(stake: Stake, so_far: Ratings, toward: Int) -> Rating
   so_far.get(stake.pair) else if stake.swing.sign() == toward { 3 } else { 0 }
 }
 
-pub spec fn lowest(stakes: [Stake], so_far: Ratings) -> Int {
-  stakes.sum(stake => stake.swing * extreme_rating(stake, so_far, -1))
+pub spec fn lowest(stakes: [Stake], so_far: Ratings, scale: Scale) -> Int {
+  stakes.sum(stake => exact_swing(stake, scale) * extreme_rating(stake, so_far, -1))
 }
 
-pub spec fn highest(stakes: [Stake], so_far: Ratings) -> Int {
-  stakes.sum(stake => stake.swing * extreme_rating(stake, so_far, 1))
+pub spec fn highest(stakes: [Stake], so_far: Ratings, scale: Scale) -> Int {
+  stakes.sum(stake => exact_swing(stake, scale) * extreme_rating(stake, so_far, 1))
 }
 
 // Says whether the remaining ratings decide who is ahead.
-pub spec fn is_open(stakes: [Stake], so_far: Ratings) -> Bool {
-  lowest(stakes, so_far).sign() != highest(stakes, so_far).sign()
+pub spec fn is_open(stakes: [Stake], so_far: Ratings, scale: Scale) -> Bool {
+  lowest(stakes, so_far, scale).sign() != highest(stakes, so_far, scale).sign()
 }
 
 pub spec fn has_each_pair_once(stakes: [Stake]) -> Bool {
@@ -40,31 +58,39 @@ pub spec fn has_each_pair_once(stakes: [Stake]) -> Bool {
   }
 }
 
-fn Stake.worst(self, so_far: Ratings) -> Int {
-  if so_far.get(@pair) is some(rating) { @swing * rating } else { min(@swing * top_rating, 0) }
+fn Stake.worst(self, so_far: Ratings, scale: Scale) -> Int {
+  swing = @swing_over(scale)
+  if so_far.get(@pair) is some(rating) { swing * rating } else { min(swing * top_rating, 0) }
 }
 
-fn Stake.best(self, so_far: Ratings) -> Int {
-  if so_far.get(@pair) is some(rating) { @swing * rating } else { max(@swing * top_rating, 0) }
+fn Stake.best(self, so_far: Ratings, scale: Scale) -> Int {
+  swing = @swing_over(scale)
+  if so_far.get(@pair) is some(rating) { swing * rating } else { max(swing * top_rating, 0) }
 }
 
-pub fn bounds(stakes: [Stake], so_far: Ratings) -> Bounds {
+pub fn bounds(stakes: [Stake], so_far: Ratings, scale: Scale) -> Bounds {
   // However the rest is rated, the final difference is within the bounds.
   claim every final: Ratings {
-    if can_become(so_far, final) { result.worst <= difference(stakes, final) <= result.best }
+    if can_become(so_far, final) {
+      result.worst <= difference(stakes, final, scale) <= result.best
+    }
   }
 
   // They're only as far apart as the unrated pairs can move the difference.
-  claim result.best - result.worst
-    == stakes.sum(stake => if so_far.has(stake.pair) { 0 } else { 3 * stake.swing.abs() })
+  claim result.best - result.worst == stakes.sum(stake => if so_far.has(stake.pair) {
+    0
+  } else {
+    3 * exact_swing(stake, scale).abs()
+  })
 
-  claim result.worst == lowest(stakes, so_far) and result.best == highest(stakes, so_far)
-  claim result.is_settled() == not is_open(stakes, so_far)
+  claim result.worst == lowest(stakes, so_far, scale)
+    and result.best == highest(stakes, so_far, scale)
+  claim result.is_settled() == not is_open(stakes, so_far, scale)
 
   var worst = 0, best = 0
   for stake in stakes {
-    worst += stake.worst(so_far)
-    best += stake.best(so_far)
+    worst += stake.worst(so_far, scale)
+    best += stake.best(so_far, scale)
   }
 
   Bounds { worst, best }
@@ -100,13 +126,15 @@ fn rate_the_rest(stakes: [Stake], so_far: Ratings, toward: Int) -> Ratings {
 
 // Some ratings reach each bound. So a verdict is open only if two ways to finish really disagree,
 // and no question is asked after the winner can't change.
-pub proof fn bounds_are_reached(stakes: [Stake], so_far: Ratings) {
+pub proof fn bounds_are_reached(stakes: [Stake], so_far: Ratings, scale: Scale) {
   require has_each_pair_once(stakes)
 
   spec for_old = rate_the_rest(stakes, so_far, -1)
   spec for_new = rate_the_rest(stakes, so_far, 1)
-  claim can_become(so_far, for_old) and difference(stakes, for_old) == bounds(stakes, so_far).worst
-  claim can_become(so_far, for_new) and difference(stakes, for_new) == bounds(stakes, so_far).best
-  claim bounds(stakes, so_far).is_settled()
-    == (difference(stakes, for_old).sign() == difference(stakes, for_new).sign())
+  claim can_become(so_far, for_old)
+    and difference(stakes, for_old, scale) == bounds(stakes, so_far, scale).worst
+  claim can_become(so_far, for_new)
+    and difference(stakes, for_new, scale) == bounds(stakes, so_far, scale).best
+  claim bounds(stakes, so_far, scale).is_settled()
+    == (difference(stakes, for_old, scale).sign() == difference(stakes, for_new, scale).sign())
 }

@@ -61,11 +61,12 @@ pub fn Study.new(
   proved require is_filed_by_id(listings)
   proved require has_listing_of_each(listings, old_hits) and has_listing_of_each(listings, new_hits)
 
-  claim identical(result.listings, listings) and result.stakes == compare(old_hits, new_hits)
+  claim identical(result.listings, listings)
+    and result.stakes == compare(old_hits, new_hits, traffic)
 
   Study {
     listings,
-    stakes: compare(old_hits, new_hits),
+    stakes: compare(old_hits, new_hits, traffic),
     coverage: Coverage.of(old_hits, new_hits),
     traffic,
   }
