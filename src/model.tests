@@ -2,6 +2,7 @@
 // every rating, so it suits queries with up to four listings.
 import ./ranking { Hit }
 import ./ratings { Pair, Rating, Ratings }
+import ./traffic { Traffic }
 
 // Tries every rating of every unrated pair, and returns each final difference that can result.
 pub fn possible_differences(
@@ -31,17 +32,22 @@ pub data Model {
   old_hits: List<Hit>,
   new_hits: List<Hit>,
   given: Ratings,
+  traffic: Traffic? = none,
   rated_now: List<Pair> = [],
   keeps_rating: Bool = false,
   has_seen_result: Bool = false,
 }
 
-// The least and the most that the new version can gain on one query.
-data Range { query: Text, least: Int, most: Int }
+// The least and the most that the new version can gain on one search for a query.
+data Range { query: Text, searches: Int, least: Int, most: Int }
 
 fn Model.hits(self) -> List<Hit> { @old_hits + @new_hits }
 
 fn Model.deepest(self) -> Int { @hits().map(hit => hit.position).max() else 0 }
+
+fn Model.searches(self, query: Text) -> Int {
+  if @traffic is some(counted) { counted.by_query[query] } else { 1 }
+}
 
 fn Model.ranges(self) -> List<Range> {
   Set.of(@hits().map(hit => hit.pair.query)).keys().map(query => {
@@ -51,17 +57,25 @@ fn Model.ranges(self) -> List<Range> {
       @deepest(),
       @given,
     ).sorted()
-    Range { query, least: possible[0], most: possible[possible.size - 1] }
+    Range {
+      query,
+      searches: @searches(query),
+      least: possible[0],
+      most: possible[possible.size - 1],
+    }
   })
 }
 
 // Queries share no pair, so each can reach its extreme whatever the others do.
 fn overall(ranges: [Range]) -> (Int, Int) {
-  (ranges.sum(range => range.least), ranges.sum(range => range.most))
+  (
+    ranges.sum(range => range.least * range.searches),
+    ranges.sum(range => range.most * range.searches),
+  )
 }
 
 fn with_sign(points: Int) -> Text {
-  if points > 0 { "+{points}" } else { "{points}" }
+  if points > 0 { "+{points.with_commas()}" } else { points.with_commas() }
 }
 
 fn in_words(least: Int, most: Int) -> Text {
@@ -70,7 +84,9 @@ fn in_words(least: Int, most: Int) -> Text {
 
 // Returns the report without its indents and blank lines.
 pub fn Model.report_lines(self) -> List<Text> {
-  ranges = @ranges().sorted_by(range => (range.least, range.most, range.query[..]))
+  ranges = @ranges()
+    .sorted_by(range => (range.least, range.most, range.query[..]))
+    .sorted_by(range => range.least * range.searches)
   (least, most) = overall(ranges)
   headline = match (least.sign(), most.sign()) {
     (1, 1) => "The new search did better."
@@ -80,18 +96,22 @@ pub fn Model.report_lines(self) -> List<Text> {
   }
 
   pairs = Set.of(@hits().map(hit => hit.pair))
-  var lines: List<Text> = [
-    headline,
-    "Final difference, new minus old: {in_words(least, most)}",
-    "Pairs rated: {pairs.count(pair => @given.has(pair))} of {pairs.size}",
-  ]
+  var lines: List<Text> = [headline, "Final difference, new minus old: {in_words(least, most)}"]
+  if @traffic is some(counted) {
+    total = ranges.sum(range => range.searches).with_commas()
+    lines.push(
+      "Weighted by searches: {total} of the {counted.in_file.with_commas()} in searches.csv"
+    )
+  }
+
+  lines.push("Pairs rated: {pairs.count(pair => @given.has(pair))} of {pairs.size}")
   lines += @export_warnings()
 
   worse = ranges.filter(range => range.most < 0)
-  lines += section("Queries that got worse", worse, ranges.size)
+  lines += @section("Queries that got worse", worse, ranges)
   doubtful = ranges.filter(range => range.least < 0 <= range.most)
   if not doubtful.is_empty() {
-    lines += section("Queries that may be worse, and need more ratings", doubtful, ranges.size)
+    lines += @section("Queries that may be worse, and need more ratings", doubtful, ranges)
   }
 
   lines
@@ -117,9 +137,24 @@ fn Model.export_warnings(self) -> List<Text> {
 
 fn lacks_query(hits: [Hit], of: Hit) -> Bool { hits.all(hit => hit.pair.query != of.pair.query) }
 
-fn section(title: Str, ranges: [Range], query_count: Size) -> List<Text> {
-  ["{title}: {ranges.size} of {query_count}"]
-    + ranges.map(range => "{in_words(range.least, range.most)}  {range.query}")
+fn as_searches(count: Int) -> Text {
+  if count == 1 { "1 search" } else { "{count.with_commas()} searches" }
+}
+
+fn Model.section(self, title: Str, listed: [Range], all: [Range]) -> List<Text> {
+  var lines: List<Text> = ["{title}: {listed.size} of {all.size}"]
+  width = listed.map(range => as_searches(range.searches).size).max() else return lines
+  for range in listed {
+    count = if @traffic is none { "" } else { "{as_searches(range.searches).pad_start(width)}  " }
+    lines.push("{in_words(range.least, range.most)}  {count}{range.query}")
+  }
+
+  if @traffic is not none {
+    together = listed.sum(range => range.searches).with_commas()
+    lines.push("Together: {together} of {as_searches(all.sum(range => range.searches))}")
+  }
+
+  lines
 }
 
 fn Model.weight_in(self, hits: [Hit], pair: Pair) -> Int {

@@ -5,6 +5,7 @@ import ./queries { Finding }
 import ./questions
 import ./ratings { Ratings }
 import ./score { Bounds, Stake, Verdict }
+import ./traffic { Traffic, searches_of }
 
 table headline(verdict: Verdict) -> Str {
   :new_wins => "The new search did better."
@@ -13,24 +14,40 @@ table headline(verdict: Verdict) -> Str {
   :open     => "The winner isn't settled yet."
 }
 
-pub fn write(stakes: [Stake], covered: Coverage, so_far: Ratings) -> Text {
+pub fn write(stakes: [Stake], covered: Coverage, traffic: Traffic?, so_far: Ratings) -> Text {
   overall = score.bounds(stakes, so_far, :all_searches)
   rated = stakes.count(stake => so_far.has(stake.pair))
-  findings = queries.findings(stakes, so_far)
-    .sorted_by(finding => (finding.change.worst, finding.change.best, finding.query[..]))
+  findings = queries.findings(stakes, so_far).sorted_by(
+    finding => (
+      finding.change.worst * searches_of(traffic, finding.query),
+      finding.change.worst,
+      finding.change.best,
+      finding.query[..],
+    )
+  )
   worse = findings.filter(finding => finding.is_worse())
   doubtful = findings.filter(finding => finding.may_be_worse())
 
   var text = """
     {headline(overall.verdict())}
     Final difference, new minus old: {span(overall)}
-    Pairs rated: {rated.with_commas()} of {stakes.size.with_commas()}
 
     """
+  if traffic is some(counted) {
+    share = "{counted.in_results().with_commas()} of the {counted.in_file.with_commas()}"
+    text += "Weighted by searches: {share} in searches.csv\n"
+  }
+
+  text += "Pairs rated: {rated.with_commas()} of {stakes.size.with_commas()}\n"
   text += export_warnings(covered)
-  text += section("Queries that got worse", worse, findings.size)
+  text += section("Queries that got worse", worse, findings.size, traffic)
   if not doubtful.is_empty() {
-    text += section("Queries that may be worse, and need more ratings", doubtful, findings.size)
+    text += section(
+      "Queries that may be worse, and need more ratings",
+      doubtful,
+      findings.size,
+      traffic,
+    )
   }
 
   text
@@ -54,11 +71,34 @@ fn export_warning(topic: Str, in_old: Int, in_new: Int) -> Text {
   "Check the exports. {topic}: old {in_old.with_commas()}, new {in_new.with_commas()}.\n"
 }
 
-fn section(title: Str, findings: [Finding], query_count: Size) -> Text {
-  rows: List<List<Text>> = findings.map(finding => ["", span(finding.change), finding.query])
-  listed = unicode.format_table(rows, [:left, :right])
+fn section(title: Str, findings: [Finding], query_count: Size, traffic: Traffic?) -> Text {
+  listed = if traffic is some(counted) {
+    weighted_rows(findings, counted)
+  } else {
+    plain_rows(findings)
+  }
+
   "\n{title}: {findings.size.with_commas()} of {query_count.with_commas()}\n{listed}"
 }
+
+fn plain_rows(findings: [Finding]) -> Text {
+  rows: List<List<Text>> = findings.map(finding => ["", span(finding.change), finding.query])
+  unicode.format_table(rows, [:left, :right])
+}
+
+fn weighted_rows(findings: [Finding], traffic: Traffic) -> Text {
+  if findings.is_empty() { return "" }
+
+  rows: List<List<Text>> = findings.map(finding => {
+    ["", span(finding.change), searches_in_words(traffic.by_query[finding.query]), finding.query]
+  })
+
+  listed = unicode.format_table(rows, [:left, :right, :right])
+  together = findings.sum(finding => traffic.by_query[finding.query])
+  "{listed}  Together: {together.with_commas()} of {searches_in_words(traffic.in_results())}\n"
+}
+
+fn searches_in_words(count: Int) -> Text { count.with_noun("search", "searches") }
 
 fn span(change: Bounds) -> Text {
   if change.worst == change.best { return signed(change.best) }

@@ -1,8 +1,9 @@
 import random
 import ./comparison { compare }
 import ./model { Model }
+import ./ranking { Hit }
 import ./ratings { Pair, Rating }
-import ./samples { random_hits, random_ratings, ranked, traffic_of }
+import ./samples { random_counts, random_hits, random_ratings, ranked, traffic_of }
 
 const even = Coverage { old_depth: 2, new_depth: 2, old_only: 0, new_only: 0 }
 
@@ -15,7 +16,11 @@ fn report_on(rows: [(Str, Int, Rating?)], covered: Coverage = even) -> Text {
     if rating is some(given) { so_far[pair] = given }
   }
 
-  write(stakes, covered, so_far)
+  write(stakes, covered, none, so_far)
+}
+
+fn report_of(old_hits: [Hit], new_hits: [Hit], traffic: Traffic?, given: Ratings) -> Text {
+  write(compare(old_hits, new_hits, traffic), Coverage.of(old_hits, new_hits), traffic, given)
 }
 
 test "the queries that got worse are listed apart from those that may have, worst first" {
@@ -74,18 +79,55 @@ test "every line and range agrees with trying every remaining rating" (seed: u64
   new_hits = random_hits(edit rng, 4, 4)
   given = random_ratings(edit rng, 4, 4)
 
-  text = write(compare(old_hits, new_hits, none), Coverage.of(old_hits, new_hits), given)
-  lines = text.lines().filter(line => not line.is_blank())
-  expect lines.map(line => "{line.trim()}") == Model { old_hits, new_hits, given }.report_lines()
+  for traffic in [none, some(random_counts(edit rng, old_hits + new_hits))] {
+    lines =
+      report_of(old_hits, new_hits, traffic, given).lines().filter(line => not line.is_blank())
+    expect lines.map(line => "{line.trim()}")
+      == Model { old_hits, new_hits, given, traffic }.report_lines()
+  }
+}
+
+// Returns each list's title, and then its queries in alphabetical order.
+fn listed_queries(text: Str) -> List<List<Text>> {
+  text.split_text("\n\n").list()[1..].map(list => {
+    rows = list.lines().filter_map(line => line.cut_text("  query ").1)
+    ["{list.lines()[0]}"] + rows.map(row => "{row}").sorted()
+  })
+}
+
+test "the counts never change which queries are worse or may be" (seed: u64) {
+  var rng = random.new(seed)
+  old_hits = random_hits(edit rng, 8, 6)
+  new_hits = random_hits(edit rng, 8, 6)
+  given = random_ratings(edit rng, 8, 6)
+  traffic = random_counts(edit rng, old_hits + new_hits)
+  expect listed_queries(report_of(old_hits, new_hits, traffic, given))
+    == listed_queries(report_of(old_hits, new_hits, none, given))
 }
 
 test "the winner goes by the searches, and each query's range by a single one" {
   old_hits = ranked("chef", ["a"]) + ranked("nurse", ["b"])
   new_hits = ranked("chef", ["b"]) + ranked("nurse", ["a"])
-  stakes = compare(old_hits, new_hits, traffic_of([("chef", 2), ("nurse", 100)]))
   given: Ratings =
     Map.of(old_hits + new_hits, hit => (hit.pair, if hit.pair.listing == "b" { 3 } else { 0 }))
-  text = write(stakes, even, given)
+  text = report_of(old_hits, new_hits, traffic_of([("chef", 2), ("nurse", 100)]), given)
   expect text.starts_with("The old search did better.\nFinal difference, new minus old: -294\n")
-  expect text.contains("Queries that got worse: 1 of 2\n  -3  ")
+  expect text.contains("Queries that got worse: 1 of 2\n  -3  100 searches  nurse\n")
+}
+
+test "only a list that has rows ends with their searches" {
+  text = report_of(ranked("chef", ["a"]), ranked("chef", ["b"]), traffic_of([("chef", 1)]), Map())
+  expect text == """
+    The winner isn't settled yet.
+    Final difference, new minus old: -3 to +3
+    Weighted by searches: 1 of the 1 in searches.csv
+    Pairs rated: 0 of 2
+
+    Queries that got worse: 0 of 1
+
+    Queries that may be worse, and need more ratings: 1 of 1
+      -3 to +3  1 search  chef
+      Together: 1 of 1 search
+
+    """
 }

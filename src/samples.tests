@@ -85,3 +85,19 @@ pub fn random_ratings(edit rng: random.Rng, query_count: Size, job_count: Size) 
 
   given
 }
+
+// Small counts make ties likely, and large ones let one query outweigh the rest.
+pub fn random_counts(edit rng: random.Rng, hits: [Hit]) -> Traffic {
+  counts = [0, 0, 1, 1, 2, 3, 4, 9, 1000, 3_000_000_000]
+  queries = Set.of(hits.map(hit => hit.pair.query)).keys()
+  var by_query = Map.of(queries, query => (query, Searches(counts[rng.below(counts.size)])))
+
+  // A file in which they're all 0 is refused.
+  if queries.first() is some(first) and by_query.values().sum() == 0 { by_query[first] = 1 }
+  Traffic { by_query, in_file: by_query.values().sum() + rng.below(3) }
+}
+
+// Half of all studies have no searches.csv.
+pub fn random_traffic(edit rng: random.Rng, hits: [Hit]) -> Traffic? {
+  if rng.below(2) == 0 { none } else { random_counts(edit rng, hits) }
+}
