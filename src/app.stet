@@ -7,7 +7,7 @@ import ./questions { is_next, is_worth_asking }
 import ./ratings { Pair, Rating, Ratings, can_become, with_rating, without_rating }
 import ./report
 import ./saved
-import ./score { Stake, is_open }
+import ./score { Scale, Stake, is_open }
 import ./study { Listing, Listings, Study, is_filed_by_id }
 
 // What the reviewer wants settled. The winner comes first in either case.
@@ -73,11 +73,17 @@ spec fn is_due(stage: Stage, material: Study, given: Ratings, goal: Goal) -> Boo
   stakes = material.stakes
   if is_open(stakes, given, :all_searches) {
     stage is :asking(question)
-      and asks_next(question, material.listings, stakes, given)
+      and asks_next(question, material.listings, stakes, given, :all_searches)
       and question.progress is :open_winner
   } else if goal is :every_query and not queries.are_all_decided(stakes, given) {
     stage is :asking(question)
-      and asks_next(question, material.listings, queries.open_stakes(stakes, given), given)
+      and asks_next(
+        question,
+        material.listings,
+        queries.open_stakes(stakes, given),
+        given,
+        :one_search,
+      )
       and question.progress is :open_queries(count)
       and queries.counts_undecided(count, stakes, given)
   } else {
@@ -86,11 +92,17 @@ spec fn is_due(stage: Stage, material: Study, given: Ratings, goal: Goal) -> Boo
 }
 
 // Says that the question is the first in the queue, and shows the listing that will be rated.
-spec fn asks_next(question: Question, listings: Listings, stakes: [Stake], given: Ratings) -> Bool {
-  is_next(question.pair, stakes, given)
+spec fn asks_next(
+  question: Question,
+  listings: Listings,
+  stakes: [Stake],
+  given: Ratings,
+  scale: Scale,
+) -> Bool {
+  is_next(question.pair, stakes, given, scale)
     and listings.get(question.pair.listing) == some(question.listing)
     and question.listing.id == question.pair.listing
-    and question.most_left == stakes.count(stake => is_worth_asking(stake, given))
+    and question.most_left == stakes.count(stake => is_worth_asking(stake, given, scale))
 }
 
 pub fn App.new(take folder: Path, take material: Study, take given: Ratings) -> App {
@@ -113,7 +125,7 @@ fn blind_stage(material: Study, given: Ratings, goal: Goal) -> Stage {
   }
 
   if not score.bounds(material.stakes, given, :all_searches).is_settled() {
-    return ask(material.listings, material.stakes, given, :open_winner)
+    return ask(material.listings, material.stakes, given, :all_searches, :open_winner)
   }
 
   open = queries.undecided(material.stakes, given)
@@ -121,25 +133,31 @@ fn blind_stage(material: Study, given: Ratings, goal: Goal) -> Stage {
   open_stakes = material.stakes.filter(stake => open.has(stake.pair.query))
   prove identical(open_stakes, queries.open_stakes(material.stakes, given))
   proof queries.undecided_has_a_question(material.stakes, given)
-  ask(material.listings, open_stakes, given, :open_queries(open.size))
+  ask(material.listings, open_stakes, given, :one_search, :open_queries(open.size))
 }
 
-fn ask(listings: Listings, stakes: [Stake], given: Ratings, progress: Progress) -> Stage {
+fn ask(
+  listings: Listings,
+  stakes: [Stake],
+  given: Ratings,
+  scale: Scale,
+  progress: Progress,
+) -> Stage {
   // These rule out the panic, and a listing that's missing.
-  proved require any stake in stakes { is_worth_asking(stake, given) }
+  proved require any stake in stakes { is_worth_asking(stake, given, scale) }
   proved require is_filed_by_id(listings)
   proved require every stake in stakes { listings.has(stake.pair.listing) }
 
   claim result is :asking(question)
     and question.progress == progress
-    and asks_next(question, listings, stakes, given)
+    and asks_next(question, listings, stakes, given, scale)
 
-  stake = questions.next(stakes, given) else panic("an open verdict has a question left")
+  stake = questions.next(stakes, given, scale) else panic("an open verdict has a question left")
   :asking(Question {
     pair: stake.pair,
     listing: listings[stake.pair.listing],
     progress,
-    most_left: questions.remaining(stakes, given).size,
+    most_left: questions.remaining(stakes, given, scale).size,
   })
 }
 

@@ -60,9 +60,16 @@ pub proof fn twins_look_alike(one: App, other: App) {
   if one.stage is :asking(a) and other.stage is :asking(b) {
     if a.progress is :open_queries(m) and b.progress is :open_queries(n) {
       same_count(stakes, swapped, given, m, n)
-      same_question(open_stakes(stakes, given), open_stakes(swapped, given), given, a.pair, b.pair)
+      same_question(
+        open_stakes(stakes, given),
+        open_stakes(swapped, given),
+        given,
+        :one_search,
+        a.pair,
+        b.pair,
+      )
     } else {
-      same_question(stakes, swapped, given, a.pair, b.pair)
+      same_question(stakes, swapped, given, :all_searches, a.pair, b.pair)
     }
   }
 }
@@ -122,10 +129,11 @@ pub proof fn ratings_leave_no_trace(one: App, other: App) {
 
   spec stakes = one.material.stakes
   prove every stake in stakes {
-    is_worth_asking(stake, one.given) == is_worth_asking(stake, other.given)
+    is_worth_asking(stake, one.given, :all_searches)
+      == is_worth_asking(stake, other.given, :all_searches)
   }
 
-  prove stakes.count(stake => is_worth_asking(stake, one.given))
-    == stakes.count(stake => is_worth_asking(stake, other.given))
+  prove stakes.count(stake => is_worth_asking(stake, one.given, :all_searches))
+    == stakes.count(stake => is_worth_asking(stake, other.given, :all_searches))
   if one.stage is :asking(a) and other.stage is :asking(b) { prove a.pair == b.pair }
 }

@@ -77,17 +77,25 @@ pub proof fn bounds_are_mirrored(one: [Stake], other: [Stake], so_far: Ratings, 
   )
 }
 
-pub proof fn same_question(one: [Stake], other: [Stake], so_far: Ratings, a: Pair, b: Pair) {
-  require are_mirrored(one, other), is_next(a, one, so_far), is_next(b, other, so_far)
+pub proof fn same_question(
+  one: [Stake],
+  other: [Stake],
+  so_far: Ratings,
+  scale: Scale,
+  a: Pair,
+  b: Pair,
+) {
+  require are_mirrored(one, other), is_next(a, one, so_far, scale), is_next(b, other, so_far, scale)
 
   claim a == b
-  claim one.count(x => is_worth_asking(x, so_far)) == other.count(y => is_worth_asking(y, so_far))
+  claim one.count(x => is_worth_asking(x, so_far, scale))
+    == other.count(y => is_worth_asking(y, so_far, scale))
 
   same_sum(
     one,
     other,
-    x => if is_worth_asking(x, so_far) { 1 } else { 0 },
-    y => if is_worth_asking(y, so_far) { 1 } else { 0 },
+    x => if is_worth_asking(x, so_far, scale) { 1 } else { 0 },
+    y => if is_worth_asking(y, so_far, scale) { 1 } else { 0 },
   )
 }
 

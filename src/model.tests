@@ -169,13 +169,14 @@ fn Model.moved(self, pair: Pair) -> Int {
 // What a screen has to say. `pair` is the one that it asks about.
 pub data Screen { pair: Pair?, phrases: List<Text>, undecided: Size = 0 }
 
-// Asks about the unrated pair of these queries that moved most.
+// Asks about the unrated pair of these queries that moved most, over all its searches.
 fn Model.ask(self, ranges: [Range], progress: [Text]) -> Screen {
   waiting = Set.of(@hits().map(hit => hit.pair))
     .keys()
     .filter(pair => ranges.any(range => range.query == pair.query))
     .filter(pair => @moved(pair) > 0 and not @given.has(pair))
     .sorted_by(pair => (-@moved(pair), pair.query[..], pair.listing[..]))
+    .sorted_by(pair => -@moved(pair) * @searches(pair.query))
   pair = waiting[0]
   Screen { pair, phrases: [pair.query, pair.listing, "At most {waiting.size} question"] + progress }
 }
@@ -185,7 +186,7 @@ pub fn Model.screen(self) -> Screen {
 
   ranges = @ranges()
   (least, most) = overall(ranges)
-  if least.sign() != most.sign() { return @ask(ranges, []) }
+  if least.sign() != most.sign() { return @ask(ranges.filter(range => range.searches > 0), []) }
 
   undecided = ranges.filter(range => range.least.sign() != range.most.sign())
   if undecided.is_empty() { return Screen { pair: none, phrases: ["It's settled."] } }

@@ -111,11 +111,11 @@ pub proof fn no_doubt_is_left(stakes: [Stake], so_far: Ratings, final: Ratings) 
 
 pub proof fn undecided_has_a_question(stakes: [Stake], so_far: Ratings) {
   claim are_all_decided(stakes, so_far)
-    or any stake in open_stakes(stakes, so_far) { is_worth_asking(stake, so_far) }
+    or any stake in open_stakes(stakes, so_far) { is_worth_asking(stake, so_far, :one_search) }
 
   prove every query: Text {
     if is_undecided(stakes, query, so_far) {
-      any stake in open_stakes(stakes, so_far) { is_worth_asking(stake, so_far) }
+      any stake in open_stakes(stakes, so_far) { is_worth_asking(stake, so_far, :one_search) }
     }
   } by {
     open_has_a_question(stakes_of(stakes, query), so_far, :one_search)

@@ -101,3 +101,9 @@ pub fn random_counts(edit rng: random.Rng, hits: [Hit]) -> Traffic {
 pub fn random_traffic(edit rng: random.Rng, hits: [Hit]) -> Traffic? {
   if rng.below(2) == 0 { none } else { random_counts(edit rng, hits) }
 }
+
+pub fn random_study(edit rng: random.Rng, query_count: Size, job_count: Size) -> Study {
+  old_hits = random_hits(edit rng, query_count, job_count)
+  new_hits = random_hits(edit rng, query_count, job_count)
+  study_of(old_hits, new_hits, traffic: random_traffic(edit rng, old_hits + new_hits))
+}

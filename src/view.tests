@@ -4,11 +4,12 @@ import ./model { Model }
 import ./ranking { Hit }
 import ./ratings { Ratings }
 import ./samples {
-  Job, Query, hits_of, random_hits, random_ratings, ranked, small_new, small_old, small_study,
-  study_of,
+  Job, Query, hits_of, random_hits, random_counts, random_ratings, random_study, random_traffic,
+  ranked, small_new, small_old, small_study, study_of,
 }
 import ./saved
 import ./study { Study }
+import ./traffic { Traffic }
 
 with Fs, Disk, FileInfo, FileControl = FakeDisk.new()
 
@@ -174,16 +175,17 @@ test "whatever is pressed, the screen and the saved ratings agree with the model
   var rng = random.new(seed)
   old_hits = random_hits(edit rng, 4, 3)
   new_hits = random_hits(edit rng, 4, 3)
-  var expected = Model { old_hits, new_hits, given: random_ratings(edit rng, 2, 3) }
+  traffic = random_traffic(edit rng, old_hits + new_hits)
+  var expected = Model { old_hits, new_hits, given: random_ratings(edit rng, 2, 3), traffic }
   saved.save(".", expected.given)
-  material = study_of(old_hits, new_hits)
+  material = study_of(old_hits, new_hits, traffic: traffic)
   var desk = Desk.resume(material)
   for _ in 0..30 {
     step = random_step(edit rng)
     desk.perform(step, material)
     match step {
       :press(key, can_save) => expected.press(key, can_save)
-      :restart => expected = Model { old_hits, new_hits, given: expected.given }
+      :restart => expected = Model { old_hits, new_hits, given: expected.given, traffic }
     }
 
     screen = desk.press("").text()
@@ -247,7 +249,7 @@ fn write_ratings(given: Ratings) {
 
 test "rating on to the end leaves no query that may be worse" (seed: u64) {
   var rng = random.new(seed)
-  var desk = Desk.new(study_of(random_hits(edit rng, 6, 6), random_hits(edit rng, 6, 6)))
+  var desk = Desk.new(random_study(edit rng, 6, 6))
   for _ in 0..36 { _ = desk.press("k{rng.below(4)}") }
 
   screen = desk.press("\r").text()
@@ -257,10 +259,11 @@ test "rating on to the end leaves no query that may be worse" (seed: u64) {
 test "a resumed sitting is blind too, whatever is pressed and whichever saves fail" (seed: u64) {
   var rng = random.new(seed)
   var first = random_hits(edit rng, 6, 8), second = random_hits(edit rng, 6, 8)
-  material = study_of(first, second)
+  traffic = random_traffic(edit rng, first + second)
+  material = study_of(first, second, traffic: traffic)
   rng.shuffle(edit first)
   rng.shuffle(edit second)
-  swapped_material = study_of(second, first)
+  swapped_material = study_of(second, first, traffic: traffic)
 
   earlier = random_ratings(edit rng, 6, 8)
   steps = List.filled_by(40, _ => random_step(edit rng))
@@ -283,7 +286,7 @@ test "until one is settled, sittings that give different ratings show the same s
   seed: u64,
 ) {
   var rng = random.new(seed)
-  material = study_of(random_hits(edit rng, 6, 8), random_hits(edit rng, 6, 8))
+  material = random_study(edit rng, 6, 8)
   earlier = random_ratings(edit rng, 2, 8)
   other_earlier: Ratings = Map.of(earlier.keys(), pair => (pair, Rating(rng.below(4))))
   steps = List.filled_by(40, _ => random_step(edit rng))
@@ -319,13 +322,30 @@ fn screens_until_settled(
   screens
 }
 
+// Multiplying every count changes neither the order nor the winner, so any count that a screen
+// showed would give itself away.
+test "no screen before the result shows a count of searches" (seed: u64) {
+  var rng = random.new(seed)
+  old_hits = random_hits(edit rng, 6, 8)
+  new_hits = random_hits(edit rng, 6, 8)
+  traffic = random_counts(edit rng, old_hits + new_hits)
+  busier = Traffic {
+    by_query: Map.of(traffic.by_query.keys(), query => (query, 7 * traffic.by_query[query])),
+    in_file: 11 * traffic.in_file,
+  }
+
+  steps = List.filled_by(40, _ => random_step(edit rng))
+  expect blind_screens(study_of(old_hits, new_hits, traffic: traffic), Map(), steps)
+    == blind_screens(study_of(old_hits, new_hits, traffic: busier), Map(), steps)
+}
+
 // Two sittings whose versions have changed places.
 type Twins { one: Desk, other: Desk }
 
-fn Twins.new(first: [Hit], second: [Hit], keys: Str = "") -> Twins {
-  var one = Desk.new(study_of(first, second))
+fn Twins.new(first: [Hit], second: [Hit], keys: Str = "", traffic: Traffic? = none) -> Twins {
+  var one = Desk.new(study_of(first, second, traffic: traffic))
   _ = one.press(keys)
-  var other = Desk.new(study_of(second, first))
+  var other = Desk.new(study_of(second, first, traffic: traffic))
   _ = other.press(keys)
   Twins { one, other }
 }
@@ -347,7 +367,9 @@ fn Desk.blind_screen_after(edit self, event: tui.Event) -> List<List<Run>>? {
 // The keys come from the screen itself, so one that's added later is tried too.
 test "every key that the screen listens for is blind" (seed: u64) {
   var rng = random.new(seed)
-  var twins = Twins.new(random_hits(edit rng, 4, 3), random_hits(edit rng, 4, 3))
+  first = random_hits(edit rng, 4, 3)
+  second = random_hits(edit rng, 4, 3)
+  var twins = Twins.new(first, second, traffic: random_traffic(edit rng, first + second))
   for _ in 0..40 {
     events = twins.one.session.active_events()
     expect twins.other.session.active_events() == events
