@@ -1,7 +1,8 @@
 // These tests run the real main on a simulated machine.
 import extra/tui
 import server/scenarios {
-  CommandResult, HostProcess, becomes_true, read_file, run_command, start_command, write_file,
+  CommandResult, HostProcess, becomes_true, main_host, read_file, run_command, start_command,
+  write_file,
 }
 
 // The questions are Chef for "chef" (+4), Clerk for "chef" (-4), and then the two for "driver"
@@ -418,5 +419,169 @@ test "the deepest study that such counts allow has an exact difference" with sce
     write_deep_study(999, 999)
     expect run_command("report s").stdout.lines()[1]
       == "Final difference, new minus old: -998,500,500,000,000,000 to +998,500,500,000,000,000"
+  })
+}
+
+const example_searches = """
+  Query,Searches,day
+  warehouse,3000,Mon
+  cdl driver,2000,Mon
+  night shift nurse,1000,Mon
+  part time barista,600,Mon
+  remote python developer,399,Mon
+  entry level accountant,1,Mon
+  plumber,3000,Mon
+  warehouse ,2000,Tue
+  """
+
+// Types the keys, and checks the next question.
+fn answer(process: HostProcess, keys: Str, title: Str, query: Str, most_left: Size) {
+  press(process, keys, "At most {most_left.with_noun("question")} to go")
+  expect screen(process).contains("│ {title} ") and screen(process).contains("│ {query} ")
+}
+
+// Ends a settled sitting, and returns the result that it leaves on the terminal.
+fn see_result(process: HostProcess) -> Text {
+  process.type_text("\rq")
+  expect process.wait_for_exit(1s) == 0
+  stdout = run_command("report s").stdout
+  expect screen(process).starts_with(stdout.trim_end())
+  stdout
+}
+
+test "on the example, the questions and the report follow the searches" with scenarios {
+  stdout = """
+    The winner isn't settled yet.
+    Final difference, new minus old: -199,397 to +75,400
+    Weighted by searches: 9,000 of the 12,000 in searches.csv
+    Pairs rated: 4 of 29
+
+    Queries that got worse: 1 of 6
+      -10  5,000 searches  warehouse
+      Together: 5,000 of 9,000 searches
+
+    Queries that may be worse, and need more ratings: 5 of 6
+      -48 to +12  2,000 searches  cdl driver
+      -63 to +63    399 searches  remote python developer
+      -27 to +27    600 searches  part time barista
+      -12 to +60  1,000 searches  night shift nurse
+      -60 to +63        1 search  entry level accountant
+      Together: 4,000 of 9,000 searches
+
+    """
+  with_example(() => {
+    write_file("s/searches.csv", example_searches)
+    write_file("t/searches.csv", example_searches)
+    write_file("t/listings.csv", example_listings)
+    write_file("t/old.csv", example_new)
+    write_file("t/new.csv", example_old)
+    expect run_command("report s").stdout.contains("new minus old: -272,397 to +272,400\n")
+
+    one = start_judging()
+    exchanged = start_command("judge t", has_terminal: true)
+    for rated, (key, title, query) in [
+      ("", "Night Shift Stocker", "warehouse"),
+      ("1", "Forklift Operator", "warehouse"),
+      ("3", "Van Delivery Driver", "cdl driver"),
+      ("0", "Night Shift Stocker", "night shift nurse"),
+      ("0", "Tanker Driver, Class A", "cdl driver"),
+    ] {
+      answer(one, key, title, query, 25 - rated)
+      answer(exchanged, key, title, query, 25 - rated)
+      expect screen(one) == screen(exchanged) and not screen(one).contains("searches")
+    }
+
+    expect run_command("report s") == CommandResult { stdout }
+  })
+}
+
+// Settles the three queries' winner on "nurse" alone.
+fn settle_on_nurse() -> HostProcess {
+  write_searches("chef,10\nnurse,1000\nwelder,1\n")
+  process = start_judging()
+  answer(process, "", "Job A", "nurse", 6)
+  answer(process, "3", "Job B", "nurse", 5)
+  press(process, "2", "It's settled.")
+  expect screen(process).contains("2 queries are still undecided.")
+  process
+}
+
+test "a version that wins only on rare queries loses, until the counts are gone" with scenarios {
+  with_three_queries(() => {
+    process = settle_on_nurse()
+    press(process, "k0303", "6 rated this sitting")
+    weighted = see_result(process)
+    expect weighted.starts_with(
+      "The old search did better.\nFinal difference, new minus old: -967\n"
+    )
+    expect weighted.ends_with(
+      "worse: 1 of 3\n  -1  1,000 searches  nurse\n  Together: 1,000 of 1,011 searches\n"
+    )
+
+    main_host().edit_disk(disk => { _ = disk.files.swap_remove("s/searches.csv") })
+    expect run_command("report s").stdout == """
+      The new search did better.
+      Final difference, new minus old: +5
+      Pairs rated: 6 of 6
+
+      Queries that got worse: 1 of 3
+        -1  nurse
+
+      """
+  })
+}
+
+test "a query with no searches waits for k, and is reported if it's worse" with scenarios {
+  with_three_queries(() => {
+    write_searches("chef,0\nnurse,5\nwelder,0\n")
+    process = start_judging()
+    answer(process, "", "Job A", "nurse", 2)
+    press(process, "03", "It's settled.")
+    expect screen(process).contains("2 queries are still undecided.")
+    answer(process, "k", "Job A", "chef", 4)
+    press(process, "3011", "6 rated this sitting")
+    expect see_result(process) == """
+      The new search did better.
+      Final difference, new minus old: +15
+      Weighted by searches: 5 of the 5 in searches.csv
+      Pairs rated: 6 of 6
+
+      Queries that got worse: 1 of 3
+        -3  0 searches  chef
+        Together: 0 of 5 searches
+
+      """
+  })
+}
+
+test "new counts reuse the ratings, and can open the winner again" with scenarios {
+  with_three_queries(() => {
+    process = settle_on_nurse()
+    process.type_text("q")
+    expect process.wait_for_exit(1s) == 0
+
+    write_searches("chef,1000\nnurse,1000\nwelder,1\n")
+    expect run_command("report s").stdout.lines()[..4] == [
+      "The winner isn't settled yet.",
+      "Final difference, new minus old: -4,003 to +2,003",
+      "Weighted by searches: 2,001 of the 2,001 in searches.csv",
+      "Pairs rated: 2 of 6",
+    ]
+    answer(start_judging(), "", "Job A", "chef", 4)
+  })
+}
+
+test "of pairs that matter equally, the one that moved further comes first" with scenarios {
+  with_three_queries(() => {
+    write_file("s/old.csv", "query,position,listing\nchef,1,a\nchef,2,b\nnurse,1,a\nnurse,2,b\n")
+    write_file("s/new.csv", "query,position,listing\nchef,1,a\nchef,2,c\nnurse,1,c\nnurse,2,b\n")
+    write_searches("chef,4\nnurse,1\n")
+    process = start_judging()
+    answer(process, "", "Job A", "nurse", 4)
+    answer(process, "1", "Job C", "nurse", 3)
+    answer(process, "1", "Job B", "chef", 2)
+    answer(process, "1", "Job C", "chef", 1)
+    press(process, "1", "It's settled.")
+    expect see_result(process).starts_with("The two searches tied.")
   })
 }

@@ -5,7 +5,7 @@ import ./ranking { Hit }
 import ./ratings { Ratings }
 import ./samples {
   Job, Query, hits_of, random_hits, random_counts, random_ratings, random_study, random_traffic,
-  ranked, small_new, small_old, small_study, study_of,
+  ranked, small_new, small_old, small_study, study_of, traffic_of,
 }
 import ./saved
 import ./study { Study }
@@ -389,4 +389,12 @@ test "at each stage, the screen's own keys and all of a keyboard's are blind" {
   for key in keys {
     for mods in [tui.Mods.plain, :shift, :alt, :ctrl] { _ = twins.after(:key(key, mods)) }
   }
+}
+
+test "a result that's wider than the screen loses no digits" {
+  old_hits = ranked("chef", List.filled_by(999, at => "old {at}").map(id => id[..]))
+  new_hits = ranked("chef", ["new"])
+  var desk = Desk.new(study_of(old_hits, new_hits, traffic: traffic_of([("chef", 1_000_000_000)])))
+  text = desk.press("3333\r").text()
+  expect text.contains(" -995,506,497,000,000,000 ") and text.contains(" -2,988,012,000,000,000 ")
 }
