@@ -157,7 +157,7 @@ fn ask(
     pair: stake.pair,
     listing: listings[stake.pair.listing],
     progress,
-    most_left: questions.remaining(stakes, given, scale).size,
+    most_left: questions.count_left(stakes, given, scale),
   })
 }
 

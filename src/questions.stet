@@ -43,17 +43,20 @@ pub fn next(stakes: [Stake], so_far: Ratings, scale: Scale) -> Stake? {
 
   claim if result is some(chosen) { is_next(chosen.pair, stakes, so_far, scale) }
 
-  remaining(stakes, so_far, scale).min_by(stake => {
+  stakes.filter(stake => is_left(stake, so_far, scale)).min_by(stake => {
     moved = stake.swing.abs()
     (-moved * stake.searches, -moved, stake.pair.query[..], stake.pair.listing[..])
   })
 }
 
-// Returns the stakes that are still worth asking about.
-pub fn remaining(stakes: [Stake], so_far: Ratings, scale: Scale) -> List<Stake> {
-  claim result.size == stakes.count(stake => is_worth_asking(stake, so_far, scale))
+pub fn count_left(stakes: [Stake], so_far: Ratings, scale: Scale) -> Size {
+  claim result == stakes.count(stake => is_worth_asking(stake, so_far, scale))
 
-  stakes.filter(stake => stake.swing_over(scale) != 0 and not so_far.has(stake.pair))
+  stakes.count(stake => is_left(stake, so_far, scale))
+}
+
+fn is_left(stake: Stake, so_far: Ratings, scale: Scale) -> Bool {
+  stake.swing != 0 and not so_far.has(stake.pair) and (scale is :one_search or stake.searches != 0)
 }
 
 pub proof fn never_run_out_early(stakes: [Stake], so_far: Ratings, scale: Scale) {
