@@ -45,6 +45,8 @@ pub spec fn weight_given(hits: [Hit], deepest: Int, pair: Pair) -> Int {
 // What each unit of a pair's weight adds to a score. A pair that `final` leaves out counts as rated
 // 0.
 pub spec fn worth(pair: Pair, traffic: Traffic?, final: Ratings) -> Int {
+  opaque
+
   searches_of(traffic, pair.query) * (final.get(pair) else 0)
 }
 
@@ -62,7 +64,9 @@ pub fn score_fits(hits: [Hit], deepest: Int, traffic: Traffic?) -> Bool {
   claim result == (top_score(hits, deepest, traffic) <= 1_000_000_000_000_000_000)
 
   var room = max_score
-  for hit in hits {
+  for at, hit in hits {
+    invariant 0 <= room and room == max_score - top_score(hits[..at], deepest, traffic)
+
     per_search = top_rating * weight(hit.position, deepest)
     part = per_search.checked_mul(searches_of(traffic, hit.pair.query)) else return false
     if part > room { return false }
