@@ -1,7 +1,10 @@
 // How each query did by itself, in a single search.
+import ./comparison { compare }
 import ./questions { is_worth_asking, open_has_a_question }
+import ./ranking { Hit }
 import ./ratings { Ratings, can_become }
-import ./score { Bounds, Stake, bounds, difference, is_open }
+import ./score { Bounds, Stake, bounds, difference, highest, is_open, lowest }
+import ./traffic { Traffic }
 
 pub data Finding { query: Text, change: Bounds }
 
@@ -106,6 +109,67 @@ pub proof fn no_doubt_is_left(stakes: [Stake], so_far: Ratings, final: Ratings) 
   claim every finding in findings(stakes, so_far) {
     not finding.may_be_worse()
       and finding.is_worse() == (final_change(stakes, finding.query, final) < 0)
+  }
+}
+
+// Whatever the counts, each query has the range that it would have without them. So they can't
+// change which queries are worse, or may be.
+pub proof fn counts_change_no_finding(
+  old_hits: [Hit],
+  new_hits: [Hit],
+  traffic: Traffic?,
+  so_far: Ratings,
+) {
+  spec weighted = findings(compare(old_hits, new_hits, traffic), so_far)
+  spec plain = findings(compare(old_hits, new_hits, none), so_far)
+  claim every finding in weighted { plain.has(finding) }
+  claim every finding in plain { weighted.has(finding) }
+
+  spec one = compare(old_hits, new_hits, traffic)
+  spec other = compare(old_hits, new_hits, none)
+  prove differ_only_in_searches(one, other)
+  same_findings(one, other, so_far)
+  same_findings(other, one, so_far)
+}
+
+spec fn differ_only_in_searches(one: [Stake], other: [Stake]) -> Bool {
+  one.size == other.size and every at in 0..one.size {
+    one[at].pair == other[at].pair and one[at].swing == other[at].swing
+  }
+}
+
+proof fn same_range(one: [Stake], other: [Stake], so_far: Ratings, query: Text) {
+  require differ_only_in_searches(one, other)
+
+  decreases one.size
+
+  claim lowest(stakes_of(one, query), so_far, :one_search)
+    == lowest(stakes_of(other, query), so_far, :one_search)
+  claim highest(stakes_of(one, query), so_far, :one_search)
+    == highest(stakes_of(other, query), so_far, :one_search)
+
+  if one.size > 0 {
+    same_range(one[..one.size - 1], other[..one.size - 1], so_far, query)
+  }
+}
+
+proof fn same_findings(one: [Stake], other: [Stake], so_far: Ratings) {
+  require differ_only_in_searches(one, other)
+
+  spec these = findings(one, so_far)
+  spec those = findings(other, so_far)
+  claim every finding in these { those.has(finding) }
+
+  prove every finding in these {
+    any stake in one { stake.pair.query == finding.query }
+  }
+
+  prove every finding in these {
+    any stake in other { stake.pair.query == finding.query }
+  }
+
+  prove every finding in these { those.has(finding) } by {
+    same_range(one, other, so_far, finding.query)
   }
 }
 

@@ -76,6 +76,18 @@ pub fn score_fits(hits: [Hit], deepest: Int, traffic: Traffic?) -> Bool {
   true
 }
 
+// So if both versions' scores fit, they and their difference do under any ratings.
+pub proof fn no_score_is_above_the_top(
+  hits: [Hit],
+  deepest: Int,
+  traffic: Traffic?,
+  final: Ratings,
+) {
+  require every hit in hits { hit.position <= deepest }
+
+  claim 0 <= final_score(hits, deepest, traffic, final) <= top_score(hits, deepest, traffic)
+}
+
 pub proof fn higher_counts_for_more(higher: Position, lower: Position, deepest: Position) {
   require higher < lower <= deepest
 

@@ -4,7 +4,7 @@ import io
 import unicode
 import ./comparison { compare }
 import ./coverage { Coverage, queries_in }
-import ./ranking { Hit, Position, depth, max_score, score_fits }
+import ./ranking { Hit, Position, depth, max_score, score_fits, top_score }
 import ./ratings { Pair }
 import ./score { Stake, has_each_pair_once }
 import ./traffic { Searches, Traffic }
@@ -62,6 +62,7 @@ pub fn Study.new(
   proved require has_listing_of_each(listings, old_hits) and has_listing_of_each(listings, new_hits)
 
   claim identical(result.listings, listings)
+    and identical(result.traffic, traffic)
     and result.stakes == compare(old_hits, new_hits, traffic)
 
   Study {
@@ -200,6 +201,12 @@ fn ranking_flaw(hits: [Hit]) -> Text? {
 
 // No message names a version, since the reviewer may see it.
 fn parse_searches(text: Str, old_hits: [Hit], new_hits: [Hit]) -> Traffic {
+  spec bottom = max(depth(old_hits), depth(new_hits))
+  claim if succeeds {
+    top_score(old_hits, bottom, result) <= max_score
+      and top_score(new_hits, bottom, result) <= max_score
+  }
+
   wanted = queries_in(old_hits).union(queries_in(new_hits))
   var traffic = Traffic { by_query: Map<Text, Searches>(), in_file: 0 }
   for row in parse_rows<SearchRow>(text) {
