@@ -1,7 +1,7 @@
 // Sets the two versions' results side by side.
 import ./ranking { Hit, depth, final_score, weight, weight_given, worth }
 import ./ratings { Pair, Ratings, can_become }
-import ./score { Stake, difference, has_each_pair_once }
+import ./score { Stake, difference, exact_swing, has_each_pair_once }
 import ./traffic { Traffic, searches_of }
 
 // Returns one stake for each pair that either version found.
@@ -30,11 +30,23 @@ pub fn compare(old_hits: [Hit], new_hits: [Hit], traffic: Traffic?) -> List<Stak
   var swings = Map<Pair, Int>()
   add_version(edit swings, new_hits, deepest, sign: 1)
   add_version(edit swings, old_hits, deepest, sign: -1)
-  swings.entry_list().map(entry => Stake {
+  stakes = swings.entry_list().map(entry => Stake {
     pair: entry.key,
     swing: entry.value,
     searches: searches_of(traffic, entry.key.query),
   })
+
+  // The searches can multiply either the swing or the rating. The proof is slow without these.
+  prove every final: Ratings {
+    difference(stakes, final, :all_searches) == total(swings, traffic, final)
+  } by {
+    prove every stake in stakes {
+      exact_swing(stake, :all_searches) * (final.get(stake.pair) else 0)
+        == stake.swing * worth(stake.pair, traffic, final)
+    }
+  }
+
+  stakes
 }
 
 pub spec fn finds(hits: [Hit], pair: Pair) -> Bool {
