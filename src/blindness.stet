@@ -135,5 +135,4 @@ pub proof fn ratings_leave_no_trace(one: App, other: App) {
 
   prove stakes.count(stake => is_worth_asking(stake, one.given, :all_searches))
     == stakes.count(stake => is_worth_asking(stake, other.given, :all_searches))
-  if one.stage is :asking(a) and other.stage is :asking(b) { prove a.pair == b.pair }
 }

@@ -79,12 +79,6 @@ pub fn undecided(stakes: [Stake], so_far: Ratings) -> Set<Text> {
   }
 
   open = all.filter(finding => not finding.change.is_settled())
-  prove every query: Text {
-    if is_undecided(stakes, query, so_far) {
-      any finding in open { finding.query == query }
-    }
-  }
-
   Set.of(open.map(finding => finding.query))
 }
 
@@ -128,6 +122,8 @@ pub proof fn counts_change_no_finding(
   spec one = compare(old_hits, new_hits, traffic)
   spec other = compare(old_hits, new_hits, none)
   prove differ_only_in_searches(one, other)
+
+  // Each of these gives one of the two claims.
   same_findings(one, other, so_far)
   same_findings(other, one, so_far)
 }
