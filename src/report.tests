@@ -1,7 +1,7 @@
 import random
 import ./comparison { compare }
 import ./model { Model }
-import ./ranking { Hit }
+import ./ranking { Hit, score_fits }
 import ./ratings { Pair, Rating }
 import ./samples { random_counts, random_hits, random_ratings, ranked, traffic_of }
 
@@ -113,6 +113,18 @@ test "the winner goes by the searches, and each query's range by a single one" {
   text = report_of(old_hits, new_hits, traffic_of([("chef", 2), ("nurse", 100)]), given)
   expect text.starts_with("The old search did better.\nFinal difference, new minus old: -294\n")
   expect text.contains("Queries that got worse: 1 of 2\n  -3  100 searches  nurse\n")
+}
+
+test "the largest score that's accepted is reported exactly" {
+  hits = ranked("chef", ["a"])
+  traffic = traffic_of([("chef", 333_333_333_333_333_333)])
+  expect score_fits(hits, 1, traffic)
+
+  (given, difference) = each(
+    (Ratings(), "-999,999,999,999,999,999 to +999,999,999,999,999,999"),
+    (Map.of_pairs([(hits[0].pair, Rating(3))]), "-999,999,999,999,999,999 to 0"),
+  )
+  expect report_of(hits, ranked("chef", ["b"]), traffic, given).contains("old: {difference}\n")
 }
 
 test "only a list that has rows ends with their searches" {

@@ -1,5 +1,5 @@
 // Types into the built program, PROGRAM, on a terminal of its own: first with the example, and then
-// with a large study.
+// with a large study, without and with counts of searches.
 import exec
 import io
 import net
@@ -58,6 +58,13 @@ fn write_large_study() {
   io.save("new.csv", "{shared_rows}deep,1,2\ndeep,2,1\n")
 }
 
+// With every rating 3, each version scores over 99.9% of the limit.
+fn write_large_counts() {
+  var rows = "query,searches\ndeep,999000\n"
+  for n in 1..=10_000 { rows += "query {n},1\nother {n},1000000000\n" }
+  io.save("searches.csv", rows)
+}
+
 fn main() {
   io.save("listings.csv", example_listings)
   io.save("old.csv", example_old)
@@ -74,4 +81,14 @@ fn main() {
 
   // The difference is 3 * (9,999² - 10,000²).
   judge([("", "Job 1"), ("30", "It's settled."), ("\r", "-59,997  deep"), ("", "2 of 110,000")])
+
+  io.remove("ratings.json")
+  write_large_counts()
+  judge([
+    ("", "Job 1"),
+    ("30", "It's settled."),
+    ("\r", "new minus old: -59,937,003,000"),
+    ("", "1,009,000 of the 10,000,001,009,000 in searches.csv"),
+    ("", "-59,997  999,000 searches  deep"),
+  ])
 }
