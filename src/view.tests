@@ -9,7 +9,7 @@ import ./samples {
 }
 import ./saved
 import ./study { Study }
-import ./traffic { Traffic }
+import ./traffic { Searches, Traffic }
 
 with Fs, Disk, FileInfo, FileControl = FakeDisk.new()
 
@@ -397,4 +397,13 @@ test "a result that's wider than the screen loses no digits" {
   var desk = Desk.new(study_of(old_hits, new_hits, traffic: traffic_of([("chef", 1_000_000_000)])))
   text = desk.press("3333\r").text()
   expect text.contains(" -995,506,497,000,000,000 ") and text.contains(" -2,988,012,000,000,000 ")
+}
+
+test "a long result whose rows wrap scrolls to its total" {
+  queries = List.filled_by(30, at => "{"long ".repeat(12)}{at}")
+  old_hits = queries.flat_map(query => ranked(query, ["Clerk"]))
+  traffic = traffic_of(queries.map(query => (query, Searches(1000))))
+  var desk = Desk.new(study_of(old_hits, [], traffic: traffic))
+  expect not desk.press("3\r").text().contains("Together: 29,000")
+  expect desk.press("\x1b[F").text().contains("Together: 29,000 of 30,000 searches")
 }
