@@ -10,8 +10,8 @@ None.
    the same if the two versions changed places, whatever the counts of searches.
 3. I rate a query and listing once, and that rating counts for both versions.
 4. A higher position counts for more, and I'm asked first about the listing whose weight differs most
-   between the versions, times its query's searches. I'm never asked about one that can't change its
-   query's own score, nor, while the winner is open, about a query with 0 searches.
+   between the versions, times its query's searches. I'm never asked about one that can't change
+   its query's own score, nor, while the winner is open, about a query with 0 searches.
 5. A query that's reported as worse is worse however the rest is rated, and no query that could be
    worse is left out of the report.
 6. A rating that the screen has accepted is never lost, even if the program is killed.
@@ -35,13 +35,13 @@ None.
   twice, a position twice or a gap in its positions. Two listings can't share an id.
 - A position is at most 10,000, so that scores always fit in a whole number.
 - Of two pairs that can move the score equally, the one whose weight differs more is asked about
-  first. After that they go in order of query, and then of listing id. So after `k`, the queries with
-  0 searches come last.
+  first. After that they go in order of query, and then of listing id. So after `k`, the queries
+  with 0 searches come last.
 - The limit of 1,000,000,000 searches is for one row, and a query's rows may add up to more.
 - A searches.csv that's a broken link is there but can't be read, so it's refused.
 - If searches.csv lacks several queries, the first in order of query is named.
 - The counts are read when a sitting starts, so a change to them takes effect in the next one.
-- The positions' weights and the warnings about exports take in every query, even one with 0 searches.
+- The positions' weights and the warnings about exports take in even a query with 0 searches.
 - The report's rows go by the low end of the range times the searches, and then by the low end, the
   high end and the query. One search is singular, even in "Together: 1 of 1 search".
 - Other columns are ignored and never shown. Two of them are refused only if their headings are

@@ -36,12 +36,13 @@ With sensible ratings, the example is settled after about nine questions:
 `report` names the versions, so keep it from the reviewer until they've finished.
 
 ## Your own results
-Put three UTF-8 CSV files in a folder, as in example/. The ratings are saved there, in ratings.json.
+Put your UTF-8 CSV files in a folder, as in example/. The ratings are saved there, in ratings.json.
 
 | File | Columns |
 |-|-|
 | listings.csv | `id` and `title`, and any of `company`, `location`, `pay` and `description` |
 | old.csv, new.csv | `query`, `position` (from 1) and `listing` (an id) |
+| searches.csv, if you want it | `query` and `searches` |
 
 Headings may have any capitals from A to Z, and any kind of space around them. A file with two
 headings for one of these columns is refused.
@@ -56,28 +57,68 @@ lacks:
 A search can really find less, so nothing is refused and no score changes. A query that merely has
 fewer results in one file goes unnoticed.
 
+## Weighing queries by their searches
+Every query counts alike, unless the folder has a searches.csv. To try one on a copy of the example:
+
+    cp -r example tmp/weighted
+    cat > tmp/weighted/searches.csv <<END
+    query,searches
+    warehouse,3000
+    cdl driver,2000
+    night shift nurse,1000
+    part time barista,600
+    remote python developer,399
+    entry level accountant,1
+    plumber,3000
+    warehouse,2000
+    END
+    tmp/main judge tmp/weighted
+
+The winner and the order of the questions then follow your traffic. Each query's own range is still
+that of a single search. After `1`, `3`, `0` and `0`, `report` begins:
+
+    The winner isn't settled yet.
+    Final difference, new minus old: -199,397 to +75,400
+    Weighted by searches: 9,000 of the 12,000 in searches.csv
+    Pairs rated: 4 of 29
+
+    Queries that got worse: 1 of 6
+      -10  5,000 searches  warehouse
+      Together: 5,000 of 9,000 searches
+
+- A count is a whole number from 0 to 1,000,000,000, and a query's rows add up. A query that's in
+  neither results file, like "plumber", adds only to the file's total.
+- A query with 0 searches has no say in the winner, and isn't asked about until that's settled. Then
+  `k` asks about it, and the report lists it if it's worse or may be.
+- Counts aren't saved. If you change them, the ratings are reused, and the winner may open again.
+- The file is refused if it can't be read, has a bad row, lacks a query that's in the results or
+  gives them all 0, or if a version's score with every rating 3 would be over 10^18.
+
 ## The score
 A version's score is the sum of each result's rating times its position's weight. The weights are
 squares, counted up from the lowest position in either file, so with ten results a query they're
-100, 81, 64, … 4, 1. Export both versions to the same depth, and only as deep as people look.
+100, 81, 64, … 4, 1. Export both versions to the same depth, and only as deep as people look. With
+searches.csv, each query's part of the score is multiplied by its searches.
 
 The best and worst final difference come from giving every unrated pair the rating that most helps
 one version, and then the other. Only the result and `report` give them. The verdict is about these
 queries and your ratings. It isn't a test of statistical significance.
 
 ## The hints that remain
-No screen before the result names a version or gives a score. But a reviewer who recognizes a
-listing from the live search could still learn something about the others from:
+No screen before the result names a version, or gives a score or a count of searches. But a reviewer
+who recognizes a listing from the live search could still learn something about the others from:
 - **When it settles.** That depends on the ratings, and `u` lets them try others.
 - **The count of undecided queries,** once the winner is settled. After `k`, the queries that are
   asked about and the number of questions to go depend on the ratings too.
 - **The order of the questions.** The first listings are those that the versions place most
-  differently. The order doesn't say which version placed them higher.
+  differently, and with searches.csv, tend to be for the busiest queries. The order doesn't say
+  which version placed them higher.
 - **An earlier `report` or result,** if they've seen one. Someone else should check the exports.
 
 ## What's proved
-These hold for any results and ratings. Reading the files, drawing the screen and wording the report
-are only tested, and that includes which version gets called old and which new.
+These hold for any results, ratings and counts of searches. Reading the files, drawing the screen
+and wording the report are only tested, and that includes which version gets called old and which
+new, and finding each query's count.
 - **Blindness.** If the versions changed places, you'd get the same questions and counts until you
   asked for the result. While the winner is open, they depend on which pairs are rated, and not on
   the ratings that you gave. The hints above remain. A key can put nothing in the warning line but
@@ -86,25 +127,30 @@ are only tested, and that includes which version gets called old and which new.
   declared winner has the higher score, and a declared tie stays one. Some ratings reach the best
   and some the worst. A sitting offers the result only when the winner can't change, and unless `k`
   was pressed, as soon as that's so.
-- **The score.** A higher position has more weight, and a pair's one rating counts for both versions.
-- **The questions.** While the winner is open, you're asked about the unrated pair whose weight
-  differs most between the versions, and never about one that both place alike. The question comes
-  with that pair's listing, and its counts are up to date.
+- **The score.** A higher position has more weight, and a pair's one rating counts for both
+  versions. The winner goes by the score that's weighted by searches. If searches.csv is accepted,
+  no ratings take either version's score over 10^18. That good counts are accepted is only tested.
+- **The questions.** While the winner is open, you're asked about the unrated pair whose difference
+  in weight, times its query's searches, is largest, and never about one that both versions place
+  alike or whose query has 0 searches. The question comes with that pair's listing, and its counts
+  are up to date.
 - **Rating and undo.** A rating is the digit that you pressed, and goes to the pair that's being
   asked about. Undo takes back this sitting's latest. Neither changes another rating, and nothing
   changes once the result is seen. Each action needs its own key.
 - **The queries.** One that's reported as worse is worse however the rest is rated, and any that
-  could end up worse is reported as worse or maybe worse. After `k` you're asked about the undecided
-  queries until none is left in doubt.
-- **Saving.** A sitting starts from all the saved ratings, and moves on from a rating or an undo only
-  once that's saved. It reads the ratings again before each save, and erases none of another pair's.
-  It refuses a change only if reading or saving fails, or it finds a rating that it didn't know.
-  Nothing else writes a file.
+  could end up worse is reported as worse or maybe worse. The counts of searches change no query's
+  range. After `k` you're asked about the undecided queries, in the same order, until none is left
+  in doubt.
+- **Saving.** A sitting starts from all the saved ratings, and moves on from a rating or an undo
+  only once that's saved. It reads the ratings again before each save, and erases none of another
+  pair's. It refuses a change only if reading or saving fails, or it finds a rating that it didn't
+  know. Nothing else writes a file.
 
 ## What's checked at run time
 - A bad row or a damaged ratings.json is refused as it's read.
-- The sums aren't proved to fit in a whole number, though the limit on positions keeps them far
-  inside one. An overflow would stop the program, and the proofs say nothing of a run that stops.
+- The running sums aren't proved to fit in a whole number, though the limits on positions and scores
+  keep them inside one, and the largest scores are tested. An overflow would stop the program, and
+  the proofs say nothing of a run that stops.
 
 ## What's only tested
 - That the screen draws what it's handed and each key acts just once. Generated sittings, with `k`,
@@ -112,6 +158,8 @@ are only tested, and that includes which version gets called old and which new.
 - That the drawing is blind too, including the warning after a failed save. Such sittings are played
   twice, with the versions swapped, and every screen before the result has to match. They're also
   played with other ratings, and have to match until one is settled.
+- That no screen before the result shows a count of searches. Sittings are played again with all the
+  counts multiplied, and have to match.
 - That no other key breaks blindness. Each key that the screen listens for, even one that's added
   later, and each on a US keyboard, is pressed with the versions both ways round.
 - The report's words, ranges, counts, order and warnings about exports, against the same model.
@@ -122,4 +170,4 @@ are only tested, and that includes which version gets called old and which new.
 Nothing checks whether the time that a key takes could hint at a version.
 
 Measured by hand, 100,000 results a version load in 0.2 s and take 25 ms a key. A million take 2 s,
-0.2 s a key and 560 MB.
+0.2 s a key and 560 MB. A million rows of searches.csv add up to a second to the load.

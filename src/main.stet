@@ -14,8 +14,8 @@ import ./saved
 import ./study { BadFile }
 import ./view
 
-// Finds out which of two job searches did better. FOLDER holds listings.csv, old.csv and new.csv,
-// and the ratings are kept there in ratings.json.
+// Finds out which of two job searches did better. FOLDER holds listings.csv, old.csv, new.csv and
+// any searches.csv, and the ratings are kept there in ratings.json.
 data Options { command: Command }
 
 type Command =
