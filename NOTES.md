@@ -23,6 +23,9 @@ None.
     maybe worse.
 11. No screen before the result shows a count of searches.
 12. A study that's accepted never stops on a number that's too large.
+13. The listing that's named as a worse query's biggest loss has been rated for that query, and no
+    other rated listing cost the query more.
+14. The counts of searches never change a query's "Biggest loss" line.
 
 ## Other rules
 - A version that can no longer lose, but can still tie, hasn't won. The questions go on until it's
@@ -44,6 +47,10 @@ None.
 - The positions' weights and the warnings about exports take in even a query with 0 searches.
 - The report's rows go by the low end of the range times the searches, and then by the low end, the
   high end and the query. One search is singular, even in "Together: 1 of 1 search".
+- Of two listings that cost a query equally, the first by id is named. Ids are ordered as text, as
+  for the questions, so "10" comes before "9".
+- A title and an id in the report are cleaned as a query is. Each control character becomes U+FFFD,
+  and the invisible marks of text direction are left out.
 - Other columns are ignored and never shown. Two of them are refused only if their headings are
   exactly the same, and not empty.
 - A query is undecided until it's known to be better, worse or the same. So the screen may count more
