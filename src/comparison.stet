@@ -1,8 +1,11 @@
 // Sets the two versions' results side by side.
-import ./ranking { Hit, depth, final_score, weight, weight_given, worth }
+import ./ranking { Hit, Position, depth, final_score, weight, weight_given, worth }
 import ./ratings { Pair, Ratings, can_become }
 import ./score { Stake, difference, exact_swing, has_each_pair_once }
 import ./traffic { Traffic, searches_of }
+
+// What's known of a pair from the hits that have been added so far.
+data Placing { swing: Int = 0, old_position: Position? = none, new_position: Position? = none }
 
 // Returns one stake for each pair that either version found.
 pub fn compare(old_hits: [Hit], new_hits: [Hit], traffic: Traffic?) -> List<Stake> {
@@ -25,20 +28,26 @@ pub fn compare(old_hits: [Hit], new_hits: [Hit], traffic: Traffic?) -> List<Stak
   }
 
   claim every stake in result { stake.searches == searches_of(traffic, stake.pair.query) }
+  claim every stake in result {
+    is_position_in(old_hits, stake.pair, stake.old_position)
+      and is_position_in(new_hits, stake.pair, stake.new_position)
+  }
 
   deepest = max(depth(old_hits), depth(new_hits))
-  var swings = Map<Pair, Int>()
-  add_version(edit swings, new_hits, deepest, sign: 1)
-  add_version(edit swings, old_hits, deepest, sign: -1)
-  stakes = swings.entry_list().map(entry => Stake {
+  var placings = Map<Pair, Placing>()
+  add_version(edit placings, new_hits, deepest, sign: 1)
+  add_version(edit placings, old_hits, deepest, sign: -1)
+  stakes = placings.entry_list().map(entry => Stake {
     pair: entry.key,
-    swing: entry.value,
+    swing: entry.value.swing,
     searches: searches_of(traffic, entry.key.query),
+    old_position: entry.value.old_position,
+    new_position: entry.value.new_position,
   })
 
   // The searches can multiply either the swing or the rating. The proof is slow without these.
   prove every final: Ratings {
-    difference(stakes, final, :all_searches) == total(swings, traffic, final)
+    difference(stakes, final, :all_searches) == total(placings, traffic, final)
   } by {
     prove every stake in stakes {
       exact_swing(stake, :all_searches) * (final.get(stake.pair) else 0)
@@ -53,39 +62,52 @@ pub spec fn finds(hits: [Hit], pair: Pair) -> Bool {
   any hit in hits { hit.pair == pair }
 }
 
-spec fn total(swings: Map<Pair, Int>, traffic: Traffic?, final: Ratings) -> Int {
-  swings.entry_list().sum(entry => entry.value * worth(entry.key, traffic, final))
+// Says that the version has the pair at `position`, or lacks it if that's none.
+spec fn is_position_in(hits: [Hit], pair: Pair, position: Position?) -> Bool {
+  some(found) = position else return not finds(hits, pair)
+  any hit in hits { hit.pair == pair and hit.position == found }
 }
 
-fn add_version(edit swings: Map<Pair, Int>, hits: [Hit], deepest: Int, sign: Int) {
+spec fn placing_of(placings: Map<Pair, Placing>, pair: Pair) -> Placing {
+  placings.get(pair) else Placing {}
+}
+
+spec fn total(placings: Map<Pair, Placing>, traffic: Traffic?, final: Ratings) -> Int {
+  placings.entry_list().sum(entry => entry.value.swing * worth(entry.key, traffic, final))
+}
+
+// `sign` is 1 for the new version, and -1 for the old one.
+fn add_version(edit placings: Map<Pair, Placing>, hits: [Hit], deepest: Int, sign: Int) {
   require sign == 1 or sign == -1
 
   claim every traffic: Traffic?, final: Ratings {
-    total(swings, traffic, final)
-      == total(old swings, traffic, final) + sign * final_score(hits, deepest, traffic, final)
+    total(placings, traffic, final)
+      == total(old placings, traffic, final) + sign * final_score(hits, deepest, traffic, final)
   }
 
   claim every pair: Pair {
-    swings.has(pair) == ((old swings).has(pair) or finds(hits, pair))
+    placings.has(pair) == ((old placings).has(pair) or finds(hits, pair))
   }
 
   claim every pair: Pair {
-    (swings.get(pair) else 0)
-      == ((old swings).get(pair) else 0) + sign * weight_given(hits, deepest, pair)
+    placing_of(placings, pair).swing
+      == placing_of(old placings, pair).swing + sign * weight_given(hits, deepest, pair)
   }
 
   for hit in hits {
-    add_swing(edit swings, hit.pair, sign * weight(hit.position, deepest))
+    add_hit(edit placings, hit, sign * weight(hit.position, deepest), is_new: sign == 1)
   }
 }
 
-fn add_swing(edit swings: Map<Pair, Int>, pair: Pair, amount: Int) {
+fn add_hit(edit placings: Map<Pair, Placing>, hit: Hit, amount: Int, is_new: Bool) {
   claim every traffic: Traffic?, final: Ratings {
-    total(swings, traffic, final)
-      == total(old swings, traffic, final) + amount * worth(pair, traffic, final)
+    total(placings, traffic, final)
+      == total(old placings, traffic, final) + amount * worth(hit.pair, traffic, final)
   }
 
-  swings[pair] = (swings.get(pair) else 0) + amount
+  edit placing = placings.get_or_insert(hit.pair, Placing {})
+  placing.swing += amount
+  if is_new { placing.new_position = hit.position } else { placing.old_position = hit.position }
 }
 
 // No way of rating the rest overturns a verdict. This is in terms of each version's own score, so

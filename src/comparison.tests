@@ -19,4 +19,12 @@ test "a short list uses the same weights as a long one" {
     == "chef a 0, chef b -4, chef c -1"
 }
 
+test "a stake has its listing's position in each version, for its own query" {
+  old_hits = ranked("chef", ["a", "b"]) + ranked("cook", ["b"])
+  stakes = compare(old_hits, ranked("chef", ["b", "c"]), none)
+    .sorted_by(stake => (stake.pair.query[..], stake.pair.listing[..]))
+  expect stakes.map(stake => stake.old_position) == [1, 2, none, 1]
+  expect stakes.map(stake => stake.new_position) == [none, 1, 2, none]
+}
+
 expect compare([], [], none).is_empty()

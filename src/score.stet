@@ -1,11 +1,18 @@
 // The difference between the two versions' scores, and when its sign is settled. A difference is
 // always the new version's score less the old one's.
+import ./ranking { Position }
 import ./ratings { Pair, Rating, Ratings, can_become, top_rating }
 import ./traffic { Searches }
 
 // What rides on one pair. Each point of its rating adds `swing` to the difference, for each of its
-// query's searches.
-pub data Stake { pair: Pair, swing: Int, searches: Searches }
+// query's searches. A position is none if that version didn't find the pair.
+pub data Stake {
+  pair: Pair,
+  swing: Int,
+  searches: Searches,
+  old_position: Position? = none,
+  new_position: Position? = none,
+}
 
 // The winner goes by all the searches, and each query's own range by one.
 pub type Scale = all_searches | one_search

@@ -26,8 +26,15 @@ test "rows may be in any order, and spaces around a cell don't count" {
 test "no kind of space around a query or an id makes it another one" {
   space = each("\u{a0}", "\u{3000}", "\u{202f}", "\r\n", " \u{a0} ")
   material = load_with("\"chef{space}\",1,\"{space}a\"", "id,title\n\"a{space}\",Chef")
-  expect material.stakes
-    == [Stake { pair: Pair { query: "chef", listing: "a" }, swing: 0, searches: 1 }]
+  expect material.stakes == [
+    Stake {
+      pair: Pair { query: "chef", listing: "a" },
+      swing: 0,
+      searches: 1,
+      old_position: 1,
+      new_position: 1,
+    },
+  ]
   expect refusal("\"{space}\",1,a").contains("can't be blank")
 }
 
