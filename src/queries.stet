@@ -1,12 +1,14 @@
 // How each query did by itself, in a single search.
 import ./comparison { compare }
+import ./losses { Loss }
 import ./questions { is_worth_asking, open_has_a_question }
 import ./ranking { Hit }
 import ./ratings { Ratings, can_become }
 import ./score { Bounds, Stake, bounds, difference, highest, is_open, lowest }
 import ./traffic { Traffic }
 
-pub data Finding { query: Text, change: Bounds }
+// Only a query that's known to be worse has a biggest loss.
+pub data Finding { query: Text, change: Bounds, biggest_loss: Loss? }
 
 pub spec fn stakes_of(stakes: [Stake], query: Text) -> [Stake] {
   stakes.filter(stake => stake.pair.query == query)
@@ -57,11 +59,21 @@ pub fn findings(stakes: [Stake], so_far: Ratings) -> List<Finding> {
     finding.change.is_settled() == not is_undecided(stakes, finding.query, so_far)
   }
 
+  claim every finding in result { (finding.biggest_loss is not none) == finding.is_worse() }
+  claim every finding in result {
+    if finding.biggest_loss is some(loss) {
+      losses.is_biggest(loss, stakes_of(stakes, finding.query), so_far)
+    }
+  }
+
   by_query = stakes.group_by(stake => stake.pair.query).entry_list()
-  by_query.map(group => Finding {
-    query: group.key,
-    change: bounds(group.value, so_far, :one_search),
-  })
+  by_query.map(group => finding_for(group.key, group.value, so_far))
+}
+
+fn finding_for(query: Text, stakes: [Stake], so_far: Ratings) -> Finding {
+  var finding = Finding { query, change: bounds(stakes, so_far, :one_search), biggest_loss: none }
+  if finding.is_worse() { finding.biggest_loss = losses.biggest(stakes, so_far) }
+  finding
 }
 
 // Asking only about the queries that may be worse would tell the reviewer which way their ratings
@@ -106,8 +118,8 @@ pub proof fn no_doubt_is_left(stakes: [Stake], so_far: Ratings, final: Ratings) 
   }
 }
 
-// Whatever the counts, each query has the range that it would have without them. So they can't
-// change which queries are worse, or may be.
+// Whatever the counts, each query has the range and the biggest loss that it would have without
+// them. So they can't change which queries are worse, or may be.
 pub proof fn counts_change_no_finding(
   old_hits: [Hit],
   new_hits: [Hit],
