@@ -38,8 +38,9 @@ pub type App {
 
   // The screen is never out of date.
   claim match @stage {
-    :revealed(text) =>
-      text == report.write(@material.stakes, @material.coverage, @material.traffic, @given)
+    :revealed(text) => text == report.write(
+      @material.listings, @material.stakes, @material.coverage, @material.traffic, @given,
+    )
     else => is_due(@stage, @material, @given, @goal)
   }
 
@@ -258,7 +259,10 @@ pub fn App.show_result(edit self) {
   claim if (old @stage) is :settled(_) { @stage is :revealed(_) } else { @stage == old @stage }
 
   if @stage is :settled(_) {
-    @stage =
-      :revealed(report.write(@material.stakes, @material.coverage, @material.traffic, @given))
+    @stage = :revealed(
+      report.write(
+        @material.listings, @material.stakes, @material.coverage, @material.traffic, @given,
+      )
+    )
   }
 }

@@ -72,7 +72,9 @@ fn judge(folder: Path) -> u8 {
 fn print_report(folder: Path) -> u8 {
   material = study.load(folder)
   given = saved.load(folder)
-  io.write_stdout(report.write(material.stakes, material.coverage, material.traffic, given))
+  io.write_stdout(
+    report.write(material.listings, material.stakes, material.coverage, material.traffic, given)
+  )
   0
 }
 

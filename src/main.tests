@@ -458,6 +458,7 @@ test "on the example, the questions and the report follow the searches" with sce
 
     Queries that got worse: 1 of 6
       -10  5,000 searches  warehouse
+        Biggest loss: -15 on Forklift Operator (405), rated 3, old position 2, new position 3
       Together: 5,000 of 9,000 searches
 
     Queries that may be worse, and need more ratings: 5 of 6
@@ -514,9 +515,14 @@ test "a version that wins only on rare queries loses, until the counts are gone"
     expect weighted.starts_with(
       "The old search did better.\nFinal difference, new minus old: -967\n"
     )
-    expect weighted.ends_with(
-      "worse: 1 of 3\n  -1  1,000 searches  nurse\n  Together: 1,000 of 1,011 searches\n"
-    )
+    ending = """
+      Queries that got worse: 1 of 3
+        -1  1,000 searches  nurse
+          Biggest loss: -3 on Job A (a), rated 3, old position 1, not in new
+        Together: 1,000 of 1,011 searches
+
+      """
+    expect weighted.ends_with(ending)
 
     main_host().edit_disk(disk => { _ = disk.files.swap_remove("s/searches.csv") })
     expect run_command("report s").stdout == """
@@ -526,6 +532,7 @@ test "a version that wins only on rare queries loses, until the counts are gone"
 
       Queries that got worse: 1 of 3
         -1  nurse
+          Biggest loss: -3 on Job A (a), rated 3, old position 1, not in new
 
       """
   })
@@ -548,6 +555,7 @@ test "a query with no searches waits for k, and is reported if it's worse" with 
 
       Queries that got worse: 1 of 3
         -3  0 searches  chef
+          Biggest loss: -3 on Job A (a), rated 3, old position 1, not in new
         Together: 0 of 5 searches
 
       """

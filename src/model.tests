@@ -147,6 +147,7 @@ fn Model.section(self, title: Str, listed: [Range], all: [Range]) -> List<Text> 
   for range in listed {
     count = if @traffic is none { "" } else { "{as_searches(range.searches).pad_start(width)}  " }
     lines.push("{in_words(range.least, range.most)}  {count}{range.query}")
+    if range.most < 0 { lines.push(@biggest_loss(range.query)) }
   }
 
   if @traffic is not none {
@@ -155,6 +156,22 @@ fn Model.section(self, title: Str, listed: [Range], all: [Range]) -> List<Text> 
   }
 
   lines
+}
+
+// In the studies that the model is given, a listing's id is also its title.
+fn Model.biggest_loss(self, query: Text) -> Text {
+  pair = @given.keys()
+    .filter(pair => pair.query == query)
+    .sorted_by(pair => pair.listing[..])
+    .sorted_by(pair => @points(pair))[0]
+  before = @old_hits.filter(hit => hit.pair == pair)[0].position
+  after = @new_hits.first_where(hit => hit.pair == pair).map(hit => "new position {hit.position}")
+  "Biggest loss: {@points(pair)} on {pair.listing} ({pair.listing}), rated {@given[pair]}, "
+    + "old position {before}, {after else "not in new"}"
+}
+
+fn Model.points(self, pair: Pair) -> Int {
+  @given[pair] * @weight_in(@new_hits, pair) - @given[pair] * @weight_in(@old_hits, pair)
 }
 
 fn Model.weight_in(self, hits: [Hit], pair: Pair) -> Int {

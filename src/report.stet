@@ -1,10 +1,13 @@
 // The result in words. This names the versions, so it's never shown beside a question.
 import unicode
 import ./coverage { Coverage }
+import ./losses { Loss }
 import ./queries { Finding }
 import ./questions
+import ./ranking { Position }
 import ./ratings { Ratings }
 import ./score { Bounds, Stake, Verdict }
+import ./study { Listings }
 import ./traffic { Traffic, searches_of }
 
 table headline(verdict: Verdict) -> Str {
@@ -14,7 +17,13 @@ table headline(verdict: Verdict) -> Str {
   :open     => "The winner isn't settled yet."
 }
 
-pub fn write(stakes: [Stake], covered: Coverage, traffic: Traffic?, so_far: Ratings) -> Text {
+pub fn write(
+  listings: Listings,
+  stakes: [Stake],
+  covered: Coverage,
+  traffic: Traffic?,
+  so_far: Ratings,
+) -> Text {
   overall = score.bounds(stakes, so_far, :all_searches)
   rated = stakes.count(stake => so_far.has(stake.pair))
   findings = queries.findings(stakes, so_far).sorted_by(
@@ -40,12 +49,13 @@ pub fn write(stakes: [Stake], covered: Coverage, traffic: Traffic?, so_far: Rati
 
   text += "Pairs rated: {rated.with_commas()} of {stakes.size.with_commas()}\n"
   text += export_warnings(covered)
-  text += section("Queries that got worse", worse, findings.size, traffic)
+  text += section("Queries that got worse", worse, findings.size, listings, traffic)
   if not doubtful.is_empty() {
     text += section(
       "Queries that may be worse, and need more ratings",
       doubtful,
       findings.size,
+      listings,
       traffic,
     )
   }
@@ -71,31 +81,62 @@ fn export_warning(topic: Str, in_old: Int, in_new: Int) -> Text {
   "Check the exports. {topic}: old {in_old.with_commas()}, new {in_new.with_commas()}.\n"
 }
 
-fn section(title: Str, findings: [Finding], query_count: Size, traffic: Traffic?) -> Text {
+fn section(
+  title: Str,
+  findings: [Finding],
+  query_count: Size,
+  listings: Listings,
+  traffic: Traffic?,
+) -> Text {
   listed = if traffic is some(counted) {
-    weighted_rows(findings, counted)
+    weighted_rows(findings, listings, counted)
   } else {
-    plain_rows(findings)
+    plain_rows(findings, listings)
   }
 
   "\n{title}: {findings.size.with_commas()} of {query_count.with_commas()}\n{listed}"
 }
 
-fn plain_rows(findings: [Finding]) -> Text {
+fn plain_rows(findings: [Finding], listings: Listings) -> Text {
   rows: List<List<Text>> = findings.map(finding => ["", span(finding.change), finding.query])
-  unicode.format_table(rows, [:left, :right])
+  with_losses(unicode.format_table(rows, [:left, :right]), findings, listings)
 }
 
-fn weighted_rows(findings: [Finding], traffic: Traffic) -> Text {
+fn weighted_rows(findings: [Finding], listings: Listings, traffic: Traffic) -> Text {
   if findings.is_empty() { return "" }
 
   rows: List<List<Text>> = findings.map(finding => {
     ["", span(finding.change), searches_in_words(traffic.by_query[finding.query]), finding.query]
   })
 
-  listed = unicode.format_table(rows, [:left, :right, :right])
+  listed = with_losses(unicode.format_table(rows, [:left, :right, :right]), findings, listings)
   together = findings.sum(finding => traffic.by_query[finding.query])
   "{listed}  Together: {together.with_commas()} of {searches_in_words(traffic.in_results())}\n"
+}
+
+// `rows` has one line for each finding. The losses go in afterward, so that they widen no column.
+fn with_losses(rows: Str, findings: [Finding], listings: Listings) -> Text {
+  var text = ""
+  for at, row in rows.lines() {
+    text.add("{row}\n")
+    if findings[at].biggest_loss is some(loss) { text.add(loss_line(loss, listings)) }
+  }
+
+  text
+}
+
+fn loss_line(loss: Loss, listings: Listings) -> Text {
+  named = "{listings[loss.listing].title} ({loss.listing})"
+  moved = "{place("old", loss.old_position)}, {place("new", loss.new_position)}"
+  line = "    Biggest loss: {signed(loss.points)} on {named}, rated {loss.rating}, {moved}"
+
+  // A table of one cell replaces control characters just as the table of queries does.
+  unicode.format_table([[line]], [:left])
+}
+
+fn place(version: Str, position: Position?) -> Text {
+  some(found) = position else return "not in {version}"
+  "{version} position {found.with_commas()}"
 }
 
 fn searches_in_words(count: Int) -> Text { count.with_noun("search", "searches") }

@@ -1,26 +1,29 @@
 import random
-import ./comparison { compare }
 import ./model { Model }
 import ./ranking { Hit, score_fits }
 import ./ratings { Pair, Rating }
-import ./samples { random_counts, random_hits, random_ratings, ranked, traffic_of }
+import ./samples {
+  listings_of, random_counts, random_hits, random_ratings, ranked, study_of, traffic_of,
+}
 
 const even = Coverage { old_depth: 2, new_depth: 2, old_only: 0, new_only: 0 }
 
-// Each row is a query, the swing of one of its listings, and that listing's rating.
+// Each row is a query, the swing of one of its listings, and that listing's rating. The
+// positions are made up.
 fn report_on(rows: [(Str, Int, Rating?)], covered: Coverage = even) -> Text {
   var stakes = List<Stake>(), so_far = Ratings()
   for at, (query, swing, rating) in rows {
     pair = Pair { query, listing: "{at}" }
-    stakes.push(Stake { pair, swing, searches: 1 })
+    stakes.push(Stake { pair, swing, searches: 1, old_position: 1, new_position: 2 })
     if rating is some(given) { so_far[pair] = given }
   }
 
-  write(stakes, covered, none, so_far)
+  write(listings_of(stakes.map(stake => stake.pair.listing)), stakes, covered, none, so_far)
 }
 
 fn report_of(old_hits: [Hit], new_hits: [Hit], traffic: Traffic?, given: Ratings) -> Text {
-  write(compare(old_hits, new_hits, traffic), Coverage.of(old_hits, new_hits), traffic, given)
+  material = study_of(old_hits, new_hits, traffic: traffic)
+  write(material.listings, material.stakes, material.coverage, traffic, given)
 }
 
 test "the queries that got worse are listed apart from those that may have, worst first" {
@@ -40,7 +43,9 @@ test "the queries that got worse are listed apart from those that may have, wors
 
     Queries that got worse: 2 of 6
       -60 to -48  much worse
+        Biggest loss: -60 on 2 (2), rated 3, old position 1, new position 2
               -1  slightly worse
+        Biggest loss: -1 on 1 (1), rated 1, old position 1, new position 2
 
     Queries that may be worse, and need more ratings: 1 of 6
       -6 to 0  same or worse
@@ -73,6 +78,17 @@ test "a query can't send codes to the terminal" {
   expect not report_on([("\x1b[2J", -1, 1)]).contains("\x1b")
 }
 
+test "a title and an id are cleaned just as a query is" {
+  odd = each("\n", "\r\n", "\t", "\x1b", "\x7f", "\u{85}", "\u{2028}", "\u{202e}", "\u{200e}", "é")
+  name = "a{odd}b"
+  hits = ranked(name, [name])
+  lines = report_of(hits, [], none, Map.of_pairs([(hits[0].pair, Rating(1))])).lines().last_items(2)
+  shown = lines[0].strip_prefix("  -1  ") else panic("the row is broken")
+  expect lines[1]
+    == "    Biggest loss: -1 on {shown} ({shown}), rated 1, old position 1, not in new"
+  expect shown.chars.all(c => not c.is_unsafe_to_print())
+}
+
 test "every line and range agrees with trying every remaining rating" (seed: u64) {
   var rng = random.new(seed)
   old_hits = random_hits(edit rng, 4, 4)
@@ -103,6 +119,30 @@ test "the counts never change which queries are worse or may be" (seed: u64) {
   traffic = random_counts(edit rng, old_hits + new_hits)
   expect listed_queries(report_of(old_hits, new_hits, traffic, given))
     == listed_queries(report_of(old_hits, new_hits, none, given))
+}
+
+// Returns each query that has a line for its biggest loss, with that line.
+fn loss_lines(text: Str) -> Map<Text, Text> {
+  var by_query = Map<Text, Text>()
+  lines = text.lines()
+  for at, line in lines {
+    if not line.starts_with("    Biggest loss: ") { continue }
+    query = lines[at - 1].cut_text("  query ").1 else panic("the line isn't under a row")
+    by_query[query] = line
+  }
+
+  by_query
+}
+
+test "the counts never change a query's biggest loss" (seed: u64) {
+  var rng = random.new(seed)
+  old_hits = random_hits(edit rng, 8, 12)
+  new_hits = random_hits(edit rng, 8, 12)
+  given = random_ratings(edit rng, 8, 12)
+  plain = report_of(old_hits, new_hits, none, given)
+  weighted = report_of(old_hits, new_hits, random_counts(edit rng, old_hits + new_hits), given)
+  expect loss_lines(weighted) == loss_lines(plain)
+  expect plain.contains("Queries that got worse: {loss_lines(plain).size} of ")
 }
 
 test "the winner goes by the searches, and each query's range by a single one" {

@@ -2,7 +2,7 @@
 import random
 import ./ranking { Hit }
 import ./ratings { Pair, Ratings }
-import ./study { Listing, Study }
+import ./study { Listing, Listings, Study }
 import ./traffic { Searches, Traffic }
 
 pub fn ranked(query: Str, listings: [Str]) -> List<Hit> {
@@ -13,6 +13,10 @@ pub fn ranked(query: Str, listings: [Str]) -> List<Hit> {
 }
 
 // A listing's id is also its title.
+pub fn listings_of(ids: [Text], description: Text? = none) -> Listings {
+  Map.of(ids, id => (id, Listing { id, title: id, description }))
+}
+
 pub fn study_of(
   old_hits: [Hit],
   new_hits: [Hit],
@@ -20,12 +24,7 @@ pub fn study_of(
   traffic: Traffic? = none,
 ) -> Study {
   ids = (old_hits + new_hits).map(hit => hit.pair.listing)
-  Study.new(
-    Map.of(ids, id => (id, Listing { id, title: id, description })),
-    old_hits,
-    new_hits,
-    traffic,
-  )
+  Study.new(listings_of(ids, description), old_hits, new_hits, traffic)
 }
 
 pub fn traffic_of(counts: [(Text, Searches)]) -> Traffic {
