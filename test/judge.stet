@@ -80,7 +80,13 @@ fn main() {
   write_large_study()
 
   // The difference is 3 * (9,999² - 10,000²).
-  judge([("", "Job 1"), ("30", "It's settled."), ("\r", "-59,997  deep"), ("", "2 of 110,000")])
+  judge([
+    ("", "Job 1"),
+    ("30", "It's settled."),
+    ("\r", "-59,997  deep"),
+    ("", "2 of 110,000"),
+    ("", "Biggest loss: -59,997 on Job 1 (1), rated 3, old position 1,"),
+  ])
 
   io.remove("ratings.json")
   write_large_counts()
@@ -90,5 +96,6 @@ fn main() {
     ("\r", "new minus old: -59,937,003,000"),
     ("", "1,009,000 of the 10,000,001,009,000 in searches.csv"),
     ("", "-59,997  999,000 searches  deep"),
+    ("", "Biggest loss: -59,997 on Job 1 (1), rated 3, old position 1,"),
   ])
 }
