@@ -94,6 +94,19 @@ fn add_version(edit placings: Map<Pair, Placing>, hits: [Hit], deepest: Int, sig
       == placing_of(old placings, pair).swing + sign * weight_given(hits, deepest, pair)
   }
 
+  // This version's positions are filled in, and the other's are left alone.
+  claim every pair: Pair {
+    before = placing_of(old placings, pair)
+    after = placing_of(placings, pair)
+    if not finds(hits, pair) {
+      after.old_position == before.old_position and after.new_position == before.new_position
+    } else if sign == 1 {
+      is_position_in(hits, pair, after.new_position) and after.old_position == before.old_position
+    } else {
+      is_position_in(hits, pair, after.old_position) and after.new_position == before.new_position
+    }
+  }
+
   for hit in hits {
     add_hit(edit placings, hit, sign * weight(hit.position, deepest), is_new: sign == 1)
   }

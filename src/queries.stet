@@ -1,10 +1,10 @@
 // How each query did by itself, in a single search.
-import ./comparison { compare }
+import ./comparison { compare, finds }
 import ./losses { Loss }
 import ./questions { is_worth_asking, open_has_a_question }
-import ./ranking { Hit }
-import ./ratings { Ratings, can_become }
-import ./score { Bounds, Stake, bounds, difference, highest, is_open, lowest }
+import ./ranking { Hit, depth, weight_given }
+import ./ratings { Pair, Ratings, can_become }
+import ./score { Bounds, Stake, bounds, difference, has_each_pair_once, highest, is_open, lowest }
 import ./traffic { Traffic }
 
 // Only a query that's known to be worse has a biggest loss.
@@ -107,6 +107,62 @@ pub proof fn findings_stand(stakes: [Stake], so_far: Ratings, final: Ratings) {
   }
 }
 
+// A query that's known to be worse always has a listing to name. It's been rated for that query,
+// and no rated listing cost the query more. This is in terms of each version's own weights, so it
+// doesn't take the stakes on trust.
+pub proof fn the_costliest_is_named(
+  old_hits: [Hit],
+  new_hits: [Hit],
+  traffic: Traffic?,
+  so_far: Ratings,
+  finding: Finding,
+) {
+  spec stakes = compare(old_hits, new_hits, traffic)
+
+  require findings(stakes, so_far).has(finding), finding.is_worse()
+
+  spec deepest = max(depth(old_hits), depth(new_hits))
+  claim finding.biggest_loss is not none
+  claim if finding.biggest_loss is some(loss) {
+    named = Pair { query: finding.query, listing: loss.listing }
+    so_far.get(named) == some(loss.rating)
+      and loss.points == points(old_hits, new_hits, deepest, named, loss.rating)
+  }
+
+  claim if finding.biggest_loss is some(loss) {
+    every pair, rating in so_far {
+      if pair.query == finding.query {
+        points(old_hits, new_hits, deepest, pair, rating) >= loss.points
+      }
+    }
+  }
+
+  if finding.biggest_loss is some(loss) {
+    prove every stake in stakes {
+      stake.pair.query != finding.query
+        or stake.swing * (so_far.get(stake.pair) else 0) >= loss.points
+    }
+
+    prove every pair, rating in so_far {
+      if pair.query == finding.query {
+        points(old_hits, new_hits, deepest, pair, rating) >= loss.points
+      }
+    } by {
+      if stakes.find_where(stake => stake.pair == pair) is some(at) {
+        prove points(old_hits, new_hits, deepest, pair, rating) == stakes[at].swing * rating
+      } else {
+        prove not finds(old_hits, pair) and not finds(new_hits, pair)
+        prove weight_given(old_hits, deepest, pair) == 0
+          and weight_given(new_hits, deepest, pair) == 0
+      }
+    }
+  }
+}
+
+spec fn points(old_hits: [Hit], new_hits: [Hit], deepest: Int, pair: Pair, rating: Int) -> Int {
+  rating * weight_given(new_hits, deepest, pair) - rating * weight_given(old_hits, deepest, pair)
+}
+
 // Once no query is undecided, the ones that are classed as worse are exactly those that end up so.
 pub proof fn no_doubt_is_left(stakes: [Stake], so_far: Ratings, final: Ratings) {
   require can_become(so_far, final)
@@ -142,7 +198,10 @@ pub proof fn counts_change_no_finding(
 
 spec fn differ_only_in_searches(one: [Stake], other: [Stake]) -> Bool {
   one.size == other.size and every at in 0..one.size {
-    one[at].pair == other[at].pair and one[at].swing == other[at].swing
+    one[at].pair == other[at].pair
+      and one[at].swing == other[at].swing
+      and one[at].old_position == other[at].old_position
+      and one[at].new_position == other[at].new_position
   }
 }
 
@@ -161,8 +220,20 @@ proof fn same_range(one: [Stake], other: [Stake], so_far: Ratings, query: Text) 
   }
 }
 
+// Ties go by id, so only one loss can be a query's biggest.
+proof fn same_loss(one: [Stake], other: [Stake], so_far: Ratings, query: Text) {
+  require differ_only_in_searches(one, other), has_each_pair_once(one)
+
+  claim every a: Loss, b: Loss {
+    if losses.is_biggest(a, stakes_of(one, query), so_far)
+        and losses.is_biggest(b, stakes_of(other, query), so_far) {
+      a == b
+    }
+  }
+}
+
 proof fn same_findings(one: [Stake], other: [Stake], so_far: Ratings) {
-  require differ_only_in_searches(one, other)
+  require differ_only_in_searches(one, other), has_each_pair_once(one)
 
   spec these = findings(one, so_far)
   spec those = findings(other, so_far)
@@ -176,8 +247,18 @@ proof fn same_findings(one: [Stake], other: [Stake], so_far: Ratings) {
     any stake in other { stake.pair.query == finding.query }
   }
 
-  prove every finding in these { those.has(finding) } by {
+  prove every finding in these {
+    every that in those { that.query != finding.query or that.change == finding.change }
+  } by {
     same_range(one, other, so_far, finding.query)
+  }
+
+  prove every finding in these {
+    every that in those {
+      that.query != finding.query or that.biggest_loss == finding.biggest_loss
+    }
+  } by {
+    same_loss(one, other, so_far, finding.query)
   }
 }
 
