@@ -1,5 +1,5 @@
 // How each query did by itself, in a single search.
-import ./comparison { compare, finds }
+import ./comparison { compare }
 import ./losses { Loss }
 import ./questions { is_worth_asking, open_has_a_question }
 import ./ranking { Hit, depth, weight_given }
@@ -149,9 +149,10 @@ pub proof fn the_costliest_is_named(
       }
     } by {
       if stakes.find_where(stake => stake.pair == pair) is some(at) {
+        // A pair's stake gives its points.
         prove points(old_hits, new_hits, deepest, pair, rating) == stakes[at].swing * rating
       } else {
-        prove not finds(old_hits, pair) and not finds(new_hits, pair)
+        // A saved rating that has no stake is for a pair in neither version, so it costs nothing.
         prove weight_given(old_hits, deepest, pair) == 0
           and weight_given(new_hits, deepest, pair) == 0
       }
@@ -189,6 +190,8 @@ pub proof fn counts_change_no_finding(
 
   spec one = compare(old_hits, new_hits, traffic)
   spec other = compare(old_hits, new_hits, none)
+
+  // This is why the claims hold.
   prove differ_only_in_searches(one, other)
 
   // Each of these gives one of the two claims.
