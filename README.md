@@ -35,6 +35,20 @@ With sensible ratings, the example is settled after about nine questions:
 
 `report` names the versions, so keep it from the reviewer until they've finished.
 
+## Why a query got worse
+Under each query that got worse, a line names the rated listing that cost it most:
+
+    Queries that got worse: 1 of 6
+      -10  warehouse
+        Biggest loss: -15 on Forklift Operator (405), rated 3, old position 2, new position 3
+
+- A listing's points are its rating times its weight in the new version, less its rating times its
+  weight in the old. They're those of a single search, even with searches.csv. Other listings may
+  have gained, so the loss can be more than the query's own.
+- An unrated listing is never named, so more ratings can change the line.
+- The line ends with "not in new" if the new version doesn't have the listing for that query.
+- A query that only may be worse has no such line.
+
 ## Your own results
 Put your UTF-8 CSV files in a folder, as in example/. The ratings are saved there, in ratings.json.
 
@@ -84,6 +98,7 @@ that of a single search. After `1`, `3`, `0` and `0`, `report` begins:
 
     Queries that got worse: 1 of 6
       -10  5,000 searches  warehouse
+        Biggest loss: -15 on Forklift Operator (405), rated 3, old position 2, new position 3
       Together: 5,000 of 9,000 searches
 
 - A count is a whole number from 0 to 1,000,000,000, and a query's rows add up. A query that's in
@@ -141,6 +156,10 @@ new, and finding each query's count.
   could end up worse is reported as worse or maybe worse. The counts of searches change no query's
   range. After `k` you're asked about the undecided queries, in the same order, until none is left
   in doubt.
+- **The biggest loss.** Each query that got worse has one, and no other query does. The listing has
+  been rated for that query, no other rated listing cost the query more, and a tie goes to the first
+  id. Its rating, points and positions are right, and the counts of searches change none of this.
+  Finding its title, and putting the line under the right row, are only tested.
 - **Saving.** A sitting starts from all the saved ratings, and moves on from a rating or an undo
   only once that's saved. It reads the ratings again before each save, and erases none of another
   pair's. It refuses a change only if reading or saving fails, or it finds a rating that it didn't
@@ -162,7 +181,9 @@ new, and finding each query's count.
   counts multiplied, and have to match.
 - That no other key breaks blindness. Each key that the screen listens for, even one that's added
   later, and each on a US keyboard, is pressed with the versions both ways round.
-- The report's words, ranges, counts, order and warnings about exports, against the same model.
+- The report's words, ranges, counts, order, biggest losses and warnings about exports, against the
+  same model.
+- That a title or an id can't break its line, or send codes to the terminal.
 - Reading the CSV files, and that the ratings go to ratings.json and read back as they were written.
 - That an accepted rating survives a kill, a power cut or a failing disk, in simulation, and that a
   second reviewer in the same folder is turned away.
@@ -170,4 +191,5 @@ new, and finding each query's count.
 Nothing checks whether the time that a key takes could hint at a version.
 
 Measured by hand, 100,000 results a version load in 0.2 s and take 25 ms a key. A million take 2 s,
-0.2 s a key and 560 MB. A million rows of searches.csv add up to a second to the load.
+0.2 s a key and 460 to 900 MB, depending on the queries and ratings. A million rows of searches.csv
+add up to a second to the load.
