@@ -50,3 +50,57 @@ The first three were fixed, and the owner chose to keep the rest. This is what t
 - A key took 10.4 ms for one version's listings and 10.3 ms for the other's, with a spread of 1 ms
   over 300 keys, so its timing gave no hint.
 - An overflow would take some 30 billion results.
+
+## 2027-01-08: second review, after searches.csv and the biggest loss
+`report` matched a separate model on 3,000 random studies, with ties, odd ids and counts from 0 to
+1,000,000,000. The built program was also tried with odd counts and CSV, control characters in
+queries, titles and ids, a 1 MB title, a million rated pairs, and scores on both sides of 10^18. On a
+real terminal, it was tried with `k` and undo, long results, resizing, Ctrl-Z, a second reviewer,
+links, and ratings.json damaged, removed or replaced during a sitting.
+
+### Bugs
+One was found, and it's minor. No score or rating is affected.
+
+1. **After `k` and undo, "At most 1 question to go" is followed by eleven.** For "chef", with 5
+   searches, old.csv has a and new.csv has b. For "nurse", with 0, old.csv has c, d, e, f, g and
+   new.csv has h, i, j, k, l. Press `1`, `2`, `k` and `u`. The screen says "At most 1 question to go".
+   Press `2`, and it goes straight on to "At most 10 questions to go", with no offer of the result.
+   Answering `2` each time, all ten are asked. "At most" has to cover the questions that come before
+   the sitting next stops, so it should have said 11, or stopped after one.
+
+### For the owner to decide
+Each of these follows README.md or NOTES.md, and could still hurt someone.
+
+1. **A query with 0 searches can change the winner, by its depth.** "chef" has 1,000 searches. Old
+   has a (rated 3) and b (0), and new has c (2) and d (2). "nurse" has 0 searches, and the same
+   results in both files. With two results for "nurse", old wins by 2,000 and "chef" got worse. With
+   four, new wins by 2,000 and nothing got worse. Neither report warns. NOTES.md says that such a
+   query counts toward the weights, but README.md says that it "has no say in the winner". Either
+   the weights could leave it out, or README.md could say so.
+2. **A count that's partly lost can reverse the winner, with no warning.** "chef" loses 3 points a
+   search and has 5,000 searches, and "nurse" gains 3 and has 900, so old wins by 12,300. New wins
+   in each of these cases, and only the totals and counts in the report give a hint:
+   - searches.csv has `chef,10` and `Chef,5000`, as a raw log might. The report could warn of a row
+     that differs from a query only in its capitals.
+   - The file is cut short in its last row, at `chef,50`. It could warn of a missing last line break.
+   - The headings are `query,searches,note`, and the row is `chef,5,000`, which is read as 5.
+3. **A listing that's new under an old id keeps the old rating.** With a rated 3 for "chef" and then
+   retitled, the study stays settled, and reports "Biggest loss: -3 on Reptile Keeper (a), rated 3".
+   That matters if the exports number their listings afresh each time. Saving the title with the
+   rating would let the program notice.
+4. **An export that loses just its last row loses the comparison.** With the same two results for
+   each of two queries, and new.csv's last row gone, old wins with no warning, and a good listing is
+   blamed as "not in new". The report could count the queries that have fewer results in one file.
+5. **Queries that look the same can count as two.** "café" with its accent encoded in two ways, or
+   "head chef" with a no-break space inside, is reported as worse though both versions found the same.
+   The report does warn of queries in one file only, but doesn't name them.
+6. **A rating that something else writes during a sitting can be lost in two ways.** `u` erases one
+   for the pair on the screen, where NOTES.md says only that it's "replaced". And a ratings.json that
+   was put in place during a save was overwritten. Neither gave a warning.
+
+### What the claims permit
+- The number of questions to go is proved to count certain pairs, and not to be a limit on what's
+  asked. That permits the bug above.
+- No claim says what the report holds. It could leave out a worse query, or take its winner from the
+  score that isn't weighted, with every claim still true. The tests compare both with the model.
+- The claim about saving leaves out the pair on the screen even for an undo, as in point 6.
