@@ -131,24 +131,26 @@ who recognizes a listing from the live search could still learn something about 
 - **An earlier `report` or result,** if they've seen one. Someone else should check the exports.
 
 ## What's proved
-These hold for any results, ratings and counts of searches. Reading the files, drawing the screen
-and wording the report are only tested, and that includes which version gets called old and which
-new, and finding each query's count.
+These hold for any results, ratings and counts of searches. The proofs cover working out the
+answers. Reading the files, drawing the screen and putting the report together are only tested. That
+includes which version gets called old and which new, finding each query's count, and that the
+report prints the winner, numbers and queries that were worked out.
 - **Blindness.** If the versions changed places, you'd get the same questions and counts until you
   asked for the result. While the winner is open, they depend on which pairs are rated, and not on
-  the ratings that you gave. The hints above remain. A key can put nothing in the warning line but
-  the outcome of an attempt to save, whose wording is only tested.
-- **The winner.** However the rest is rated, the difference stays within the best and worst, a
-  declared winner has the higher score, and a declared tie stays one. Some ratings reach the best
-  and some the worst. A sitting offers the result only when the winner can't change, and unless `k`
-  was pressed, as soon as that's so.
+  the ratings that you gave. The hints above remain. The only warning that a key can bring up is
+  about saving, and its wording is only tested.
+- **The winner.** However the rest is rated, the final difference stays within its range, a declared
+  winner has the higher score, and a declared tie stays one. Each end of the range can really be
+  reached. A sitting offers the result only once the winner can't change. It does so right away,
+  unless you've pressed `k`.
 - **The score.** A higher position has more weight, and a pair's one rating counts for both
   versions. The winner goes by the score that's weighted by searches. If searches.csv is accepted,
   no ratings take either version's score over 10^18. That good counts are accepted is only tested.
 - **The questions.** While the winner is open, you're asked about the unrated pair whose difference
   in weight, times its query's searches, is largest, and never about one that both versions place
-  alike or whose query has 0 searches. The question comes with that pair's listing, and its counts
-  are up to date.
+  alike or whose query has 0 searches. The question comes with that pair's listing. "Questions to
+  go" counts the unrated pairs that can move the score. That leaves out queries with 0 searches, so
+  it can be too low if you press `k` and then undo until the winner is open again.
 - **Rating and undo.** A rating is the digit that you pressed, and goes to the pair that's being
   asked about. Undo takes back this sitting's latest. Neither changes another rating, and nothing
   changes once the result is seen. Each action needs its own key.
@@ -156,14 +158,15 @@ new, and finding each query's count.
   could end up worse is reported as worse or maybe worse. The counts of searches change no query's
   range. After `k` you're asked about the undecided queries, in the same order, until none is left
   in doubt.
-- **The biggest loss.** Each query that got worse has one, and no other query does. The listing has
-  been rated for that query, no other rated listing cost the query more, and a tie goes to the first
-  id. Its rating, points and positions are right, and the counts of searches change none of this.
-  Finding its title, and putting the line under the right row, are only tested.
+- **The biggest loss.** Each query that's reported as worse has one, and no other query does. The
+  listing has been rated for that query, no other rated listing cost the query more, and a tie goes
+  to the first id. Its rating, points and positions are right, and the counts of searches change
+  none of this. Finding its title, and putting the line under the right row, are only tested.
 - **Saving.** A sitting starts from all the saved ratings, and moves on from a rating or an undo
-  only once that's saved. It reads the ratings again before each save, and erases none of another
-  pair's. It refuses a change only if reading or saving fails, or it finds a rating that it didn't
-  know. Nothing else writes a file.
+  only once that's saved. It reads the ratings again before each save, and keeps all that it finds,
+  except for the pair on the screen and the one being undone. An outside change that's made during
+  the save can still be lost. A rating or an undo is refused only if reading or saving fails, or if
+  the file has a rating that the sitting doesn't know. Nothing but saving the ratings writes a file.
 
 ## What's checked at run time
 - A bad row or a damaged ratings.json is refused as it's read.
