@@ -104,3 +104,52 @@ Each of these follows README.md or NOTES.md, and could still hurt someone.
 - No claim says what the report holds. It could leave out a worse query, or take its winner from the
   score that isn't weighted, with every claim still true. The tests compare both with the model.
 - The claim about saving leaves out the pair on the screen even for an undo, as in point 6.
+
+## 2027-01-08: third review, where the second didn't look
+On a real terminal, 900 random sittings matched a separate model in their saved ratings and winner.
+They were typed ahead, with `k`, undo, restarts, and counts that changed between sittings. The built
+program was also tried with:
+- 3,500 keys in one burst, 100 kills while rating, a closed terminal, a file that can't grow, and
+  piping `report` into `judge`.
+- Mouse, keypad and Alt keys, a terminal's own replies, scrolling between questions, narrow windows,
+  and descriptions of 100,000 lines or one 1 MB word.
+- A hand-edited ratings.json, with repeated, unknown and missing fields and odd numbers.
+- Byte-order marks, other encodings and line endings, stray quotes, 100,000 columns, odd folder
+  names, and every Unicode character in queries, titles and ids, through the report and a save.
+
+### Bugs
+No new one was found. The second review's "At most 1 question to go" is still there.
+
+### For the owner to decide
+Each of these follows README.md or NOTES.md, or isn't covered there, and could hurt someone. In the
+first two, "chef" loses 3 points a search and has 5,000 searches or more, and "nurse" gains 3 and
+has 900, so old should win.
+
+1. **A searches.csv with a slightly wrong name is ignored.** Named `Searches.csv`, `searches.CSV` or
+   `searches.csv.csv`, it gives "The two searches tied". The only hint is that the "Weighted by"
+   line is missing. The report could say when it isn't weighted, or warn of such a name.
+2. **Two more ways to lose a count and reverse the winner.** With `chef,10` and `chef,5000` in
+   searches.csv, new wins by 2,670 with no warning in each of these cases:
+   - A log that doesn't escape quotes has `"head cook,3` on the line before `chef,5000`, and
+     `sous cook",2` on the line after. That's valid CSV for one query of three lines, so even the
+     file's total leaves out the 5,000. A query with a line break could bring a warning.
+   - The second "chef" has a byte-order mark before it, as when files are joined, or a zero-width
+     space after it. Neither can be seen, and neither is trimmed.
+3. **A sitting doesn't notice that its study has been replaced.**
+   - Exchange old.csv and new.csv during a sitting, as if mending a mix-up. Its result says "The old
+     search did better", and `report` straight afterward says new. NOTES.md says only of the counts
+     that they're read at the start.
+   - After two ratings, move the folder aside and put a fresh study under its name. The next key
+     saves all three ratings in the fresh study, and the moved one never gets the third. The fresh
+     one had two of the same pairs, and so reported a winner before anyone had opened it.
+4. **An undo that's "Not saved" can still remove a rating from a result that's then seen.** For
+   "chef", old has a and new has b. Press `3` and `0`, and then `u` with the folder's sync failing.
+   The screen warns and stays settled. Enter clears the warning and gives old the win, with 2 of 2
+   pairs rated. After `q`, `report` has 1 of 2, and no winner. NOTES.md allows this, though rule 6
+   says that an accepted rating is never lost. Saving again before the result would close the gap.
+5. **Columns with other usual names are dropped without a word.** With `job_description` and
+   `salary` in listings.csv, the reviewer rates by the title alone. Running `report` first, as
+   README.md advises, doesn't show that. It could list the columns that were ignored.
+6. **An error from `judge` can say which version has a listing,** as in `new.csv: the query "chef"
+   has the listing "head-chef" twice`. That matters only if the reviewer starts the program and
+   the ids can be matched to titles. It isn't among README.md's "hints that remain".
