@@ -291,9 +291,13 @@ test "an export that's cut short is pointed out in the result, and not before" w
   })
 }
 
-fn report_on(old_rows: Str, new_rows: Str) -> CommandResult {
+fn write_results(old_rows: Str, new_rows: Str) {
   write_file("s/old.csv", "query,position,listing\n{old_rows}")
   write_file("s/new.csv", "query,position,listing\n{new_rows}")
+}
+
+fn report_on(old_rows: Str, new_rows: Str) -> CommandResult {
+  write_results(old_rows, new_rows)
   run_command("report s")
 }
 
@@ -721,5 +725,33 @@ test "a query with 0 searches has its loss, and one that only may be worse has n
     write_searches("chef,0\nnurse,5\n")
     write_ratings([("chef", "a", 2), ("nurse", "a", 1)])
     expect report_on("chef,1,a\nnurse,1,a", "nurse,1,b").stdout.ends_with(ending)
+  })
+}
+
+// Each search for "chef" costs the new version 3 points, and each for "nurse" gains it 3.
+fn write_split_study() {
+  write_listings(["a", "b"])
+  write_results("chef,1,a\nnurse,1,a", "chef,1,b\nnurse,1,b")
+  write_ratings([("chef", "a", 3), ("chef", "b", 0), ("nurse", "a", 0), ("nurse", "b", 3)])
+}
+
+test "a verdict that ignores misnamed counts says that it isn't weighted" with scenarios {
+  with_tool(() => {
+    write_split_study()
+    write_file("s/searches.csv.csv", "query,searches\nnurse,900\nchef,5000\n")
+    expect see_result(start_judging()).lines()[..4] == [
+      "The two searches tied.",
+      "Final difference, new minus old: 0",
+      "Not weighted by searches: there's no searches.csv",
+      "Pairs rated: 4 of 4",
+    ]
+
+    write_searches("nurse,900\nchef,5000\n")
+    expect see_result(start_judging()).lines()[..4] == [
+      "The old search did better.",
+      "Final difference, new minus old: -12,300",
+      "Weighted by searches: 5,900 of the 5,900 in searches.csv",
+      "Pairs rated: 4 of 4",
+    ]
   })
 }
