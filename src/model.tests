@@ -102,6 +102,8 @@ pub fn Model.report_lines(self) -> List<Text> {
     lines.push(
       "Weighted by searches: {total} of the {counted.in_file.with_commas()} in searches.csv"
     )
+  } else {
+    lines.push("Not weighted by searches: there's no searches.csv")
   }
 
   lines.push("Pairs rated: {pairs.count(pair => @given.has(pair))} of {pairs.size}")
