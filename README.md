@@ -24,6 +24,7 @@ With sensible ratings, the example is settled after about nine questions:
 
     The new search did better.
     Final difference, new minus old: +9 to +240
+    Not weighted by searches: there's no searches.csv
     Pairs rated: 9 of 29
 
     Queries that got worse: 0 of 6
@@ -72,7 +73,8 @@ A search can really find less, so nothing is refused and no score changes. A que
 fewer results in one file goes unnoticed.
 
 ## Weighing queries by their searches
-Every query counts alike, unless the folder has a searches.csv. To try one on a copy of the example:
+Every query counts alike, unless the folder has a file named exactly searches.csv. The third line of
+the result and of `report` says whether one was used. To try one on a copy of the example:
 
     cp -r example tmp/weighted
     cat > tmp/weighted/searches.csv <<END

@@ -13,6 +13,8 @@ const team_files: [(Str, [u8])] = [
   ("s/new.csv", "query,position,listing\nchef,1,a\ndriver,1,d\ndriver,2,c\n".bytes),
 ]
 
+const not_weighted = "Not weighted by searches: there's no searches.csv"
+
 fn with_tool(scene: fn()) {
   scenarios.run(main, autostart: false, files: team_files, scene)
 }
@@ -21,6 +23,7 @@ test "before any rating, the report says that everything is open" with scenarios
   stdout = """
     The winner isn't settled yet.
     Final difference, new minus old: -21 to +21
+    Not weighted by searches: there's no searches.csv
     Pairs rated: 0 of 4
 
     Queries that got worse: 0 of 2
@@ -149,8 +152,9 @@ test "whatever fails, an undo takes back at most the last rating" with scenarios
     after = run_command("report s").stdout
 
     // Only the first rating, a 3 for Chef, gives this range.
-    expect after.contains("new minus old: -9 to +21\nPairs rated: 1 of 4")
-      or (not was_accepted and after.contains("new minus old: +3 to +21\nPairs rated: 2 of 4"))
+    undone = "new minus old: -9 to +21\n{not_weighted}\nPairs rated: 1 of 4"
+    kept = "new minus old: +3 to +21\n{not_weighted}\nPairs rated: 2 of 4"
+    expect after.contains(undone) or (not was_accepted and after.contains(kept))
   })
 }
 
@@ -277,6 +281,7 @@ test "an export that's cut short is pointed out in the result, and not before" w
     beginning = """
       The old search did better.
       Final difference, new minus old: -478 to -16
+      Not weighted by searches: there's no searches.csv
       Pairs rated: 2 of 24
       Check the exports. Deepest position: old 4, new 2.
       Check the exports. Queries in one file only: old 5, new 0.
@@ -305,6 +310,7 @@ test "a deeper export is pointed out before the winner is settled" with scenario
   stdout = """
     The winner isn't settled yet.
     Final difference, new minus old: 0 to +3
+    Not weighted by searches: there's no searches.csv
     Pairs rated: 0 of 2
     Check the exports. Deepest position: old 1, new 2.
 
@@ -532,6 +538,7 @@ test "a version that wins only on rare queries loses, until the counts are gone"
     expect run_command("report s").stdout == """
       The new search did better.
       Final difference, new minus old: +5
+      Not weighted by searches: there's no searches.csv
       Pairs rated: 6 of 6
 
       Queries that got worse: 1 of 3
@@ -654,6 +661,7 @@ test "each worse query names its own biggest loss, on one line whatever the titl
   stdout = """
     The old search did better.
     Final difference, new minus old: -26
+    Not weighted by searches: there's no searches.csv
     Pairs rated: 8 of 9
 
     Queries that got worse: 2 of 2

@@ -42,11 +42,7 @@ pub fn write(
     Final difference, new minus old: {span(overall)}
 
     """
-  if traffic is some(counted) {
-    share = "{counted.in_results().with_commas()} of the {counted.in_file.with_commas()}"
-    text += "Weighted by searches: {share} in searches.csv\n"
-  }
-
+  text += weighting(traffic)
   text += "Pairs rated: {rated.with_commas()} of {stakes.size.with_commas()}\n"
   text += export_warnings(covered)
   text += section("Queries that got worse", worse, findings.size, listings, traffic)
@@ -61,6 +57,13 @@ pub fn write(
   }
 
   text
+}
+
+// Counts that were saved under another name would otherwise be ignored without a word.
+fn weighting(traffic: Traffic?) -> Text {
+  some(counted) = traffic else return "Not weighted by searches: there's no searches.csv\n"
+  share = "{counted.in_results().with_commas()} of the {counted.in_file.with_commas()}"
+  "Weighted by searches: {share} in searches.csv\n"
 }
 
 // A search can really find less, so these only warn.

@@ -39,6 +39,7 @@ test "the queries that got worse are listed apart from those that may have, wors
   expect text == """
     The new search did better.
     Final difference, new minus old: +2,633 to +2,657
+    Not weighted by searches: there's no searches.csv
     Pairs rated: 3 of 7
 
     Queries that got worse: 2 of 6
