@@ -763,3 +763,44 @@ test "a verdict that ignores misnamed counts says that it isn't weighted" with s
     ]
   })
 }
+
+test "the result names no listing, since a later sitting may ask about it" with scenarios {
+  shown = """
+    The old search did better.
+    Final difference, new minus old: -76 to -4
+    Not weighted by searches: there's no searches.csv
+    Pairs rated: 7 of 12
+
+    Queries that got worse: 1 of 2
+      -42  chef
+
+    Queries that may be worse, and need more ratings: 1 of 2
+      -34 to +38  nurse
+    """
+  loss = "    Biggest loss: -27 on A (a), rated 3, old position 1, not in new"
+  with_tool(() => {
+    write_listings(["a", "b", "c", "d", "e", "f"])
+    write_results(
+      rows_of("chef", ["a", "b", "c"]) + rows_of("nurse", ["a", "b", "c"]),
+      rows_of("chef", ["d", "e", "f"]) + rows_of("nurse", ["d", "e", "f"]),
+    )
+    write_ratings([
+      ("chef", "a", 3),
+      ("chef", "b", 3),
+      ("chef", "c", 3),
+      ("chef", "d", 0),
+      ("chef", "e", 0),
+      ("chef", "f", 0),
+      ("nurse", "b", 1),
+    ])
+
+    process = start_judging()
+    press(process, "\r", "The old search did better.")
+    for line in shown.lines() { expect screen(process).contains(line) }
+    process.type_text("q")
+    expect process.wait_for_exit(1s) == 0
+    expect screen(process).trim_end() == shown
+    expect not process.terminal_output().contains("Biggest")
+    expect run_command("report s").stdout == "{shown}\n".replace("chef\n", "chef\n{loss}\n")
+  })
+}
