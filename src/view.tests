@@ -2,7 +2,7 @@ import random
 import system { FakeDisk }
 import ./model { Model }
 import ./ranking { Hit }
-import ./ratings { Ratings }
+import ./ratings { Pair, Ratings }
 import ./samples {
   Job, Query, hits_of, random_hits, random_counts, random_ratings, random_study, random_traffic,
   ranked, small_new, small_old, small_study, study_of, traffic_of,
@@ -422,4 +422,40 @@ test "a biggest loss that's wider than the screen wraps, and the last one can be
     "    Biggest loss: -3 on Forklift Operator (Forklift Operator), rated 3,",
     "old position 1, not in new",
   ]
+}
+
+// Any hint of which version has a listing would move when the listings do.
+test "the result is the same if the listings trade places, along with their ratings" (seed: u64) {
+  var rng = random.new(seed)
+  old_hits = random_hits(edit rng, 4, 6)
+  new_hits = random_hits(edit rng, 4, 6)
+  traffic = random_traffic(edit rng, old_hits + new_hits)
+  material = study_of(old_hits, new_hits, traffic: traffic)
+  var desk = Desk.new(material)
+  while desk.sitting.stage is :asking(_) or rng.below(4) > 0 { _ = desk.press("k{rng.below(4)}") }
+  given = saved.load(".")
+
+  var ids = material.listings.keys()
+  rng.shuffle(edit ids)
+  traded_material = study_of(
+    old_hits.map(hit => Hit { ..hit, pair: with_next_listing(hit.pair, ids) }),
+    new_hits.map(hit => Hit { ..hit, pair: with_next_listing(hit.pair, ids) }),
+    traffic: traffic,
+  )
+  traded_given: Ratings = Map.of(given.keys(), pair => (with_next_listing(pair, ids), given[pair]))
+  expect result_of(material, given) == result_of(traded_material, traded_given)
+}
+
+fn with_next_listing(pair: Pair, ids: [Text]) -> Pair {
+  at = ids.find(pair.listing) else panic("every listing has its id there")
+  Pair { ..pair, listing: ids[(at + 1) % ids.size] }
+}
+
+// Returns what a settled sitting prints on quitting, and its screen after Enter.
+fn result_of(material: Study, given: Ratings) -> (Text, List<List<Run>>) {
+  saved.save(".", given)
+  var desk = Desk.resume(material)
+  frame = desk.press("\r")
+  :revealed(text) = desk.sitting.stage else panic("the winner isn't settled")
+  (text, frame.runs())
 }
