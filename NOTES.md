@@ -6,8 +6,9 @@ None.
 ## Rules that must always hold
 1. A winner is never announced if some ratings of the remaining listings could take the win away.
    With searches.csv, that's the win on the score that's weighted by searches.
-2. I never see which version supplied a listing. Until I ask for the result, every screen would be
-   the same if the two versions changed places, whatever the counts of searches.
+2. Nothing that `judge` shows or prints, even the result or an error, says which version has a
+   listing. Until I ask for the result, every screen would be the same if the two versions changed
+   places, whatever the counts of searches.
 3. I rate a query and listing once, and that rating counts for both versions.
 4. A higher position counts for more, and I'm asked first about the listing whose weight differs most
    between the versions, times its query's searches. I'm never asked about one that can't change

@@ -34,10 +34,11 @@ With sensible ratings, the example is settled after about nine questions:
       -15 to +15  warehouse
        -3 to +51  remote python developer
 
-`report` names the versions, so keep it from the reviewer until they've finished.
+`report` can say which version has a listing, so keep it from anyone who may still rate.
 
 ## Why a query got worse
-Under each query that got worse, a line names the rated listing that cost it most:
+Under each query that got worse, `report` names the rated listing that cost it most. A sitting's
+result is the report without these lines, and names no listing.
 
     Queries that got worse: 1 of 6
       -10  warehouse

@@ -38,9 +38,7 @@ pub type App {
 
   // The screen is never out of date.
   claim match @stage {
-    :revealed(text) => text == report.write(
-      @material.listings, @material.stakes, @material.coverage, @material.traffic, @given,
-    )
+    :revealed(text) => text == report.for_reviewer(@material, @given)
     else => is_due(@stage, @material, @given, @goal)
   }
 
@@ -258,11 +256,5 @@ pub fn App.show_result(edit self) {
   claim identical(self, App { ..old self, stage: @stage })
   claim if (old @stage) is :settled(_) { @stage is :revealed(_) } else { @stage == old @stage }
 
-  if @stage is :settled(_) {
-    @stage = :revealed(
-      report.write(
-        @material.listings, @material.stakes, @material.coverage, @material.traffic, @given,
-      )
-    )
-  }
+  if @stage is :settled(_) { @stage = :revealed(report.for_reviewer(@material, @given)) }
 }

@@ -28,6 +28,9 @@ Options is cli.Cli { command as "COMMAND" }
 claim never uses files except [files.read, io.lock, saved.save]
 claim never uses saved.save except [App.commit]
 
+// Only the report command may say which version has a listing.
+claim never uses report.full except [print_report]
+
 // How long the program has to finish after a signal such as SIGTERM.
 const time_to_stop = 5s
 
@@ -70,11 +73,7 @@ fn judge(folder: Path) -> u8 {
 }
 
 fn print_report(folder: Path) -> u8 {
-  material = study.load(folder)
-  given = saved.load(folder)
-  io.write_stdout(
-    report.write(material.listings, material.stakes, material.coverage, material.traffic, given)
-  )
+  io.write_stdout(report.full(study.load(folder), saved.load(folder)))
   0
 }
 

@@ -450,12 +450,14 @@ fn answer(process: HostProcess, keys: Str, title: Str, query: Str, most_left: Si
   expect screen(process).contains("│ {title} ") and screen(process).contains("│ {query} ")
 }
 
-// Ends a settled sitting, and returns the result that it leaves on the terminal.
+// Ends a settled sitting, and returns the report. The sitting has to leave that on the terminal,
+// without its biggest losses.
 fn see_result(process: HostProcess) -> Text {
   process.type_text("\rq")
   expect process.wait_for_exit(1s) == 0
   stdout = run_command("report s").stdout
-  expect screen(process).starts_with(stdout.trim_end())
+  blind_lines = stdout.lines().filter(line => not line.starts_with("    Biggest loss: "))
+  expect screen(process).trim_end() == blind_lines.join("\n")
   stdout
 }
 

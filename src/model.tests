@@ -201,7 +201,10 @@ fn Model.ask(self, ranges: [Range], progress: [Text]) -> Screen {
 }
 
 pub fn Model.screen(self) -> Screen {
-  if @has_seen_result { return Screen { pair: none, phrases: @report_lines() } }
+  if @has_seen_result {
+    phrases = @report_lines().filter(line => not line.starts_with("Biggest loss: "))
+    return Screen { pair: none, phrases }
+  }
 
   ranges = @ranges()
   (least, most) = overall(ranges)

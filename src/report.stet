@@ -7,7 +7,7 @@ import ./questions
 import ./ranking { Position }
 import ./ratings { Ratings }
 import ./score { Bounds, Stake, Verdict }
-import ./study { Listings }
+import ./study { Listings, Study }
 import ./traffic { Traffic, searches_of }
 
 table headline(verdict: Verdict) -> Str {
@@ -17,8 +17,19 @@ table headline(verdict: Verdict) -> Str {
   :open     => "The winner isn't settled yet."
 }
 
-pub fn write(
-  listings: Listings,
+// This says which version has a listing, so it isn't for the reviewer.
+pub fn full(material: Study, so_far: Ratings) -> Text {
+  write(material.listings, material.stakes, material.coverage, material.traffic, so_far)
+}
+
+// This names no listing, since a later sitting may ask about any of them for another query.
+pub fn for_reviewer(material: Study, so_far: Ratings) -> Text {
+  write(none, material.stakes, material.coverage, material.traffic, so_far)
+}
+
+// Without `listings`, the biggest losses are left out.
+fn write(
+  listings: read Listings?,
   stakes: [Stake],
   covered: Coverage,
   traffic: Traffic?,
@@ -88,7 +99,7 @@ fn section(
   title: Str,
   findings: [Finding],
   query_count: Size,
-  listings: Listings,
+  listings: read Listings?,
   traffic: Traffic?,
 ) -> Text {
   listed = if traffic is some(counted) {
@@ -100,12 +111,12 @@ fn section(
   "\n{title}: {findings.size.with_commas()} of {query_count.with_commas()}\n{listed}"
 }
 
-fn plain_rows(findings: [Finding], listings: Listings) -> Text {
+fn plain_rows(findings: [Finding], listings: read Listings?) -> Text {
   rows: List<List<Text>> = findings.map(finding => ["", span(finding.change), finding.query])
   with_losses(unicode.format_table(rows, [:left, :right]), findings, listings)
 }
 
-fn weighted_rows(findings: [Finding], listings: Listings, traffic: Traffic) -> Text {
+fn weighted_rows(findings: [Finding], listings: read Listings?, traffic: Traffic) -> Text {
   if findings.is_empty() { return "" }
 
   rows: List<List<Text>> = findings.map(finding => {
@@ -118,11 +129,12 @@ fn weighted_rows(findings: [Finding], listings: Listings, traffic: Traffic) -> T
 }
 
 // `rows` has one line for each finding. The losses go in afterward, so that they widen no column.
-fn with_losses(rows: Str, findings: [Finding], listings: Listings) -> Text {
+fn with_losses(rows: Str, findings: [Finding], listings: read Listings?) -> Text {
+  some(named) = listings else return rows
   var text = ""
   for at, row in rows.lines() {
     text.add("{row}\n")
-    if findings[at].biggest_loss is some(loss) { text.add(loss_line(loss, listings)) }
+    if findings[at].biggest_loss is some(loss) { text.add(loss_line(loss, named)) }
   }
 
   text

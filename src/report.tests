@@ -22,8 +22,7 @@ fn report_on(rows: [(Str, Int, Rating?)], covered: Coverage = even) -> Text {
 }
 
 fn report_of(old_hits: [Hit], new_hits: [Hit], traffic: Traffic?, given: Ratings) -> Text {
-  material = study_of(old_hits, new_hits, traffic: traffic)
-  write(material.listings, material.stakes, material.coverage, traffic, given)
+  full(study_of(old_hits, new_hits, traffic: traffic), given)
 }
 
 test "the queries that got worse are listed apart from those that may have, worst first" {

@@ -188,8 +188,6 @@ test "whatever is pressed, the screen and the saved ratings agree with the model
       :restart => expected = Model { old_hits, new_hits, given: expected.given, traffic }
     }
 
-    // A biggest loss would wrap at 80 columns, and the model gives whole lines.
-    if expected.has_seen_result { desk.session.resize((100, 24)) }
     screen = desk.press("").text()
     for phrase in expected.screen().phrases { expect screen.contains(phrase) }
     expect screen.contains(" {expected.rated_now.size} rated this sitting")
@@ -410,18 +408,15 @@ test "a long result whose rows wrap scrolls to its total" {
   expect desk.press("\x1b[F").text().contains("Together: 29,000 of 30,000 searches")
 }
 
-test "a biggest loss that's wider than the screen wraps, and the last one can be scrolled to" {
-  queries = List.filled_by(30, at => "query {at.zero_pad(2)}")
+test "a row that's wider than the screen wraps, and the last one can be scrolled to" {
+  queries = List.filled_by(30, at => "{"long ".repeat(13)}query {at.zero_pad(2)}")
   old_hits = queries.flat_map(query => ranked(query, ["Forklift Operator"]))
   var desk = Desk.new(study_of(old_hits, []))
   expect not desk.press("3k{"3".repeat(29)}\r").text().contains("query 29")
 
   rows = desk.press("\x1b[F").text().lines().filter_map(line => line.strip_prefix(" │ "))
-  expect rows.last_items(3).map(row => "{row.trim_suffix("┃ │").trim_end()}") == [
-    "  -3  query 29",
-    "    Biggest loss: -3 on Forklift Operator (Forklift Operator), rated 3,",
-    "old position 1, not in new",
-  ]
+  expect rows.last_items(2).map(row => "{row.trim_suffix("┃ │").trim_end()}")
+    == ["  -3 {" long".repeat(13)}", "query 29"]
 }
 
 // Any hint of which version has a listing would move when the listings do.

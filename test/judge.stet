@@ -43,6 +43,14 @@ fn judge(steps: [(Str, Str)]) {
   if not exec.wait_for_end(child) is :exited(0) { panic("it didn't end cleanly") }
 }
 
+fn check_report(expected: Str) {
+  program = settings.program("PROGRAM") else panic("PROGRAM isn't set")
+  printed = exec.output("{program} report .", timeout: 30s)
+  if not printed.contains(expected) { panic("it didn't print {expected}, but {printed}") }
+}
+
+const large_loss = "Biggest loss: -59,997 on Job 1 (1), rated 3, old position 1, new position 2"
+
 // One query is as deep as a query can be, and 10,000 others have ten results each. The new version
 // exchanges the first two results of the deep one.
 fn write_large_study() {
@@ -80,13 +88,8 @@ fn main() {
   write_large_study()
 
   // The difference is 3 * (9,999² - 10,000²).
-  judge([
-    ("", "Job 1"),
-    ("30", "It's settled."),
-    ("\r", "-59,997  deep"),
-    ("", "2 of 110,000"),
-    ("", "Biggest loss: -59,997 on Job 1 (1), rated 3, old position 1,"),
-  ])
+  judge([("", "Job 1"), ("30", "It's settled."), ("\r", "-59,997  deep"), ("", "2 of 110,000")])
+  check_report(large_loss)
 
   io.remove("ratings.json")
   write_large_counts()
@@ -96,6 +99,6 @@ fn main() {
     ("\r", "new minus old: -59,937,003,000"),
     ("", "1,009,000 of the 10,000,001,009,000 in searches.csv"),
     ("", "-59,997  999,000 searches  deep"),
-    ("", "Biggest loss: -59,997 on Job 1 (1), rated 3, old position 1,"),
   ])
+  check_report(large_loss)
 }
