@@ -806,3 +806,22 @@ test "the result names no listing, since a later sitting may ask about it" with 
     expect run_command("report s").stdout == "{shown}\n".replace("chef\n", "chef\n{loss}\n")
   })
 }
+
+const blind_refusal = CommandResult {
+  exit_code: 1,
+  stderr: "whichsearch: a results file has a mistake. Ask whoever exported it to run report.\n",
+}
+
+test "only report says what's wrong with a results file" with scenarios {
+  twice = `the query "chef" has the listing "b" twice`
+  (old_rows, new_rows, name, reason) = each(
+    ("chef,1,a", "chef,1,b\nchef,2,b", "new.csv", twice),
+    ("chef,1,b\nchef,2,b", "chef,1,a", "old.csv", twice),
+    ("chef,1,a", "chef,1,zz", "new.csv", `the listing "zz" isn't in listings.csv`),
+  )
+  with_tool(() => {
+    expect report_on(old_rows, new_rows)
+      == CommandResult { exit_code: 1, stderr: "whichsearch: {name}: {reason}\n" }
+    expect run_command("judge s") == blind_refusal
+  })
+}
