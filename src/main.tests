@@ -1,4 +1,5 @@
 // These tests run the real main on a simulated machine.
+import random
 import extra/tui
 import server/scenarios {
   CommandResult, HostProcess, becomes_true, main_host, read_file, run_command, start_command,
@@ -823,5 +824,47 @@ test "only report says what's wrong with a results file" with scenarios {
     expect report_on(old_rows, new_rows)
       == CommandResult { exit_code: 1, stderr: "whichsearch: {name}: {reason}\n" }
     expect run_command("judge s") == blind_refusal
+  })
+}
+
+// Cuts the file short, replaces one of its bytes, or adds a row.
+fn damaged(edit rng: random.Rng, file: [u8]) -> List<u8> {
+  at = rng.below(file.size)
+  odd_bytes = concat(["\",\r\n 023acz", [0xff]])
+  match rng.below(3) {
+    0 => copy file[..at]
+    1 => concat([file[..at], [odd_bytes[rng.below(odd_bytes.size)]], file[at + 1..]])
+    else => concat([file, "driver,{rng.below(5)},{["a", "c", "z"][rng.below(3)]}\n"])
+  }
+}
+
+test "however a results file is damaged, judge refuses it in the same words" (seed: u64)
+    with scenarios {
+  var rng = random.new(seed)
+  (path, file) = team_files[1 + rng.below(2)]
+  contents = damaged(edit rng, file)
+  with_tool(() => {
+    write_file(path, contents)
+    reported = run_command("report s")
+    if reported.exit_code == 0 {
+      expect run_command("judge s").stderr.contains("can't use the terminal")
+    } else {
+      expect reported.stderr.contains(path.trim_prefix("s/"))
+      expect run_command("judge s") == blind_refusal
+    }
+  })
+}
+
+test "a results file that isn't text has a mistake, but a missing one is named" with scenarios {
+  path = each("s/old.csv", "s/new.csv")
+  with_tool(() => {
+    write_file(path, [0xff])
+    expect run_command("report s")
+      == CommandResult { exit_code: 1, stderr: "whichsearch: \"{path}\": it isn't UTF-8 text\n" }
+    expect run_command("judge s") == blind_refusal
+
+    scenarios.remove_file(path)
+    expect run_command("judge s")
+      == CommandResult { exit_code: 1, stderr: "whichsearch: \"{path}\": no such file or folder\n" }
   })
 }
