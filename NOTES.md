@@ -37,6 +37,8 @@ None.
   "nurse".
 - A results file is refused if it's empty, names an unknown listing, or gives a query a listing
   twice, a position twice or a gap in its positions. Two listings can't share an id.
+- A results file that isn't UTF-8 has a mistake, so `judge` doesn't name it. It does name one that's
+  missing or can't be opened.
 - A position is at most 10,000, so that scores always fit in a whole number.
 - Of two pairs that can move the score equally, the one whose weight differs more is asked about
   first. After that they go in order of query, and then of listing id. So after `k`, the queries

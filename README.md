@@ -63,9 +63,11 @@ Put your UTF-8 CSV files in a folder, as in example/. The ratings are saved ther
 Headings may have any capitals from A to Z, and any kind of space around them. A file with two
 headings for one of these columns is refused.
 
-Run `report` once before anyone rates. A broken export looks like a worse search, so the result and
-`report` warn if the files differ in their deepest position, or if either has a query that the other
-lacks:
+Run `report` once before anyone rates. If a results file has a mistake, `report` says what it is.
+`judge` says only that there is one, since the details could show which version has a listing.
+
+A broken export can also look like a worse search, so the result and `report` warn if the files
+differ in their deepest position, or if either has a query that the other lacks:
 
     Check the exports. Deepest position: old 4, new 2.
     Check the exports. Queries in one file only: old 5, new 0.

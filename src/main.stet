@@ -5,13 +5,12 @@
 import cli
 import io
 import screen_io { ScreenIo }
-import system { unquoted_line }
 import terminal
 import extra/term_ui as ui
 import ./app { App }
 import ./report
 import ./saved
-import ./study { BadFile }
+import ./study { BadFile, BadResults }
 import ./view
 
 // Finds out which of two job searches did better. FOLDER holds listings.csv, old.csv, new.csv and
@@ -30,6 +29,7 @@ claim never uses saved.save except [App.commit]
 
 // Only the report command may say which version has a listing.
 claim never uses report.full except [print_report]
+claim never uses BadResults.details except [print_report]
 
 // How long the program has to finish after a signal such as SIGTERM.
 const time_to_stop = 5s
@@ -73,7 +73,11 @@ fn judge(folder: Path) -> u8 {
 }
 
 fn print_report(folder: Path) -> u8 {
-  io.write_stdout(report.full(study.load(folder), saved.load(folder)))
+  material = study.load(folder) catch BadResults(bad) {
+    return io.report(1, "whichsearch: {bad.details()}")
+  }
+
+  io.write_stdout(report.full(material, saved.load(folder)))
   0
 }
 
@@ -88,7 +92,8 @@ fn main() -> u8 {
   options = cli.read<Options>("whichsearch") catch e { return cli.report(e) }
   run(options.command) catch e {
     message: LogLine = match e {
-      BadFile(bad) => "{unquoted_line(bad.name)}: {unquoted_line(bad.reason)}"
+      BadFile(bad) => bad.message()
+      BadResults(_) => "a results file has a mistake. Ask whoever exported it to run report."
       io.Error(error) => "{error}"
     }
 

@@ -1,6 +1,7 @@
 // Reads the team's files: listings.csv, old.csv, new.csv and any searches.csv.
 import csv
 import io
+import system { unquoted_line }
 import unicode
 import ./comparison { compare }
 import ./coverage { Coverage, queries_in }
@@ -78,6 +79,14 @@ type Mistake { reason: Text }
 
 pub data BadFile { name: Text, reason: Text }
 
+pub fn BadFile.message(self) -> LogLine { "{unquoted_line(@name)}: {unquoted_line(@reason)}" }
+
+// A mistake in old.csv or new.csv.
+pub type BadResults { cause: LogLine }
+
+// This may say which version has a listing, so it isn't for the reviewer.
+pub fn BadResults.details(self) -> LogLine { @cause }
+
 // This trims only ASCII spaces, so the cells that get compared are trimmed again.
 const cell_options = csv.RecordOptions {
   allow_missing: ["company", "location", "pay", "description"],
@@ -86,9 +95,19 @@ const cell_options = csv.RecordOptions {
 
 pub fn load(folder: Path) -> Study {
   listings = read_file(folder, "listings.csv", parse_listings)
-  old_hits = read_file(folder, "old.csv", text => parse_results(text, listings))
-  new_hits = read_file(folder, "new.csv", text => parse_results(text, listings))
+  old_hits = load_results(folder, "old.csv", listings)
+  new_hits = load_results(folder, "new.csv", listings)
   Study.new(listings, old_hits, new_hits, load_traffic(folder, old_hits, new_hits))
+}
+
+fn load_results(folder: Path, name: Str, listings: Listings) -> List<Hit> {
+  read_file(folder, name, text => parse_results(text, listings)) catch e {
+    match e {
+      BadFile(bad) => fail BadResults { cause: bad.message() }
+      io.Error(error) if error.reason is :not_utf8 => fail BadResults { cause: "{error}" }
+      io.Error(error) => fail error
+    }
+  }
 }
 
 fn load_traffic(folder: Path, old_hits: [Hit], new_hits: [Hit]) -> Traffic? {

@@ -14,7 +14,18 @@ fn load_with(new_rows: Str, listings: Str = two_listings) -> Study {
 }
 
 fn refusal(new_rows: Str, listings: Str = two_listings) -> Text {
-  _ = load_with(new_rows, listings) catch BadFile(bad) { return "{bad.name}: {bad.reason}" }
+  refusal_of(() => load_with(new_rows, listings))
+}
+
+fn refusal_of(loading: fn() -> Study fails BadFile | BadResults | io.Error) -> Text {
+  _ = loading() catch e {
+    return match e {
+      BadFile(bad) => "{bad.name}: {bad.reason}"
+      BadResults(bad) => "{bad.details()}"
+      io.Error(error) => fail error
+    }
+  }
+
   "accepted"
 }
 
@@ -135,7 +146,7 @@ test "any two headings for a column that's read are refused by name" (seed: u64)
   var changed = (columns + [repeated]).map(column => respelled(edit rng, column))
   rng.shuffle(edit changed)
   write_columns(name, changed)
-  expect load("s") fails BadFile { name, reason: "two columns are headed \"{repeated[0]}\"" }
+  expect refusal_of(() => load("s")) == "{name}: two columns are headed \"{repeated[0]}\""
 }
 
 test "a missing column is named even with no rows, and a spreadsheet's blank row is skipped" {
