@@ -868,3 +868,58 @@ test "a results file that isn't text has a mistake, but a missing one is named" 
       == CommandResult { exit_code: 1, stderr: "whichsearch: \"{path}\": no such file or folder\n" }
   })
 }
+
+test "a count that's lost to capitals or an invisible character brings a warning" with scenarios {
+  warning = "Check searches.csv. Rows that may be miscounted: 1, the first on line 4."
+  (query, next_line) =
+    each(("Chef", warning), ("\u{feff}chef", warning), ("chef\u{200b}", warning), ("plumber", ""))
+  with_tool(() => {
+    write_split_study()
+    write_searches("nurse,900\nchef,10\n{query},5000\n")
+    expect see_result(start_judging()).lines()[..5] == [
+      "The new search did better.",
+      "Final difference, new minus old: +2,670",
+      "Weighted by searches: 910 of the 5,910 in searches.csv",
+      "Pairs rated: 4 of 4",
+      next_line,
+    ]
+  })
+}
+
+test "a row whose query is in the results brings no warning" with scenarios {
+  with_tool(() => {
+    write_split_study()
+    write_searches("nurse,900\nchef,10\nchef,5000\n")
+    added = run_command("report s").stdout
+    expect added.contains("new minus old: -12,330\n") and not added.contains("Check")
+
+    write_searches("nurse,900\nchef,10\nChef,5000\n")
+    apart = report_on("chef,1,a\nnurse,1,a\nChef,1,a", "chef,1,b\nnurse,1,b\nChef,1,b").stdout
+    expect apart.contains("5,910 of the 5,910") and not apart.contains("Check")
+  })
+}
+
+test "a count that's lost between stray quotes brings a warning" with scenarios {
+  with_tool(() => {
+    write_split_study()
+    write_searches("nurse,900\nchef,10\n\"head cook,3\nchef,5000\nsous cook\",2\nNURSE,7\n")
+    expect see_result(start_judging()).lines()[1..5] == [
+      "Final difference, new minus old: +2,670",
+      "Weighted by searches: 910 of the 919 in searches.csv",
+      "Pairs rated: 4 of 4",
+      "Check searches.csv. Rows that may be miscounted: 2, the first on line 4.",
+    ]
+  })
+}
+
+test "the warning about counts has commas, and follows those about exports" with scenarios {
+  with_tool(() => {
+    write_searches("{"chef,1\n".repeat(1000)}{"Chef,0\n".repeat(1234)}")
+    expect report_on("chef,1,a", "chef,1,a\nchef,2,b").stdout.lines()[3..7] == [
+      "Pairs rated: 0 of 2",
+      "Check the exports. Deepest position: old 1, new 2.",
+      "Check searches.csv. Rows that may be miscounted: 1,234, the first on line 1,002.",
+      "",
+    ]
+  })
+}
