@@ -1,6 +1,7 @@
 import file_details
 import random
 import system { FakeDisk }
+import ./report
 
 with Fs, Disk, FileInfo, FileControl = FakeDisk.new()
 
@@ -225,4 +226,65 @@ test "a searches.csv that can't be read isn't taken for a missing one" {
   }
 
   expect message.contains("searches.csv")
+}
+
+// Gives the query any capitals from A to Z, and puts invisible characters anywhere in it, even
+// outside a space.
+fn disguised(edit rng: random.Rng, query: Str) -> Text {
+  inside = ["", "", "", "", "", "", "\u{feff}", "\u{200b}"]
+  around = ["", "", "", "\u{feff}", "\u{200b} \u{feff}"]
+  var text = "{around[rng.below(around.size)]}"
+  for letter in query.chars {
+    text += if rng.below(8) == 0 { "{letter}".upper_ascii() } else { "{letter}" }
+    text += inside[rng.below(inside.size)]
+  }
+
+  text + around[rng.below(around.size)]
+}
+
+fn report_with(searches: Str) -> Text {
+  Fs.files["s/searches.csv"] = searches.bytes
+  report.full(load("s"), Map())
+}
+
+// Each row is made to be doubtful or not, so nothing here has to compare two spellings.
+test "every doubtful row is counted in the warning, and changes nothing else" (seed: u64) {
+  var rng = random.new(seed)
+  plain = ["chef", "café staff", "two\nlines"]
+  known = plain.map(query => disguised(edit rng, query))
+  Fs.files["s/listings.csv"] = two_listings.bytes
+  rest: List<List<Text>> = [["position", "1", "1"], ["listing", "a", "b"]]
+  write_columns("old.csv", [["query", known[0], known[1]]] + rest)
+  write_columns("new.csv", [["query", known[1], known[2]]] + rest)
+
+  strangers = ["plumber", "chefs", "ch ef", "ch\u{200c}ef", "CAFÉ STAFF", "\u{200b}", "\ncook\n"]
+  var rows: List<(Text, Bool)> = known.map(query => (query, false))
+  for _ in 0..rng.below(8) {
+    variant = disguised(edit rng, plain[rng.below(plain.size)])
+    rows.push(match rng.below(4) {
+      0 => (variant, not known.has(variant))
+      1 => ("cook,3{["\n", "\r\n", "\r"][rng.below(3)]}baker", true)
+      2 => ("\u{a0}{known[rng.below(known.size)]}\n", false)
+      else => ("{strangers[rng.below(strangers.size)]}", false)
+    })
+  }
+
+  rng.shuffle(edit rows)
+  var text = "{["", "\u{feff}", "\n\n"][rng.below(3)]}note,query,searches\n"
+  var harmless = copy text, lines = List<Int>()
+  for (query, is_doubtful) in rows {
+    text += ["", "", "\n", "\r\n", ",,\n"][rng.below(5)]
+    if is_doubtful { lines.push(text.count("\n") + 1) }
+    note = ["", "\"a\nb\""][rng.below(2)]
+    ending = "{1 + rng.below(1000)}{["\n", "\r\n"][rng.below(2)]}"
+    text += "{note},\"{query}\",{ending}"
+    harmless += "{note},\"{if is_doubtful { "plumber" } else { query }}\",{ending}"
+  }
+
+  warning = lines.first().map(first => {
+    "Check searches.csv. Rows that may be miscounted: {lines.size}, the first on line {first}.\n"
+  })
+
+  expect report_with(text)
+    == report_with(harmless).replace("\nQueries that got", "{warning else ""}\nQueries that got")
 }
