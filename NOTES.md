@@ -19,7 +19,7 @@ None.
 7. My key rates the pair on the screen, and undo takes back my latest rating. No other one changes.
 8. Two sittings that differ only in which ratings I give show the same screens, until one of them is
    settled.
-9. The warnings about exports never change a score, a question or the winner.
+9. The warnings about exports and searches.csv never change a score, a question or the winner.
 10. For the same ratings, the counts of searches never change which queries are reported as worse or
     maybe worse.
 11. No screen before the result shows a count of searches.
@@ -46,6 +46,9 @@ None.
 - The limit of 1,000,000,000 searches is for one row, and a query's rows may add up to more.
 - A searches.csv that's a broken link is there but can't be read, so it's refused.
 - If searches.csv lacks several queries, the first in order of query is named.
+- Spaces around a query don't count when looking for doubtful rows either, even behind an invisible
+  character. A line break is an LF or a CR, and one at either end of a query is just a space.
+- A doubtful row is counted even if it has 0 searches, or repeats another.
 - The counts are read when a sitting starts, so a change to them takes effect in the next one.
 - The positions' weights and the warnings about exports take in even a query with 0 searches.
 - The report's rows go by the low end of the range times the searches, and then by the low end, the

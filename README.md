@@ -114,6 +114,19 @@ that of a single search. After `1`, `3`, `0` and `0`, `report` begins:
 - The file is refused if it can't be read, has a bad row, lacks a query that's in the results or
   gives them all 0, or if a version's score with every rating 3 would be over 10^18.
 
+Queries are compared exactly, so `Chef,5000` doesn't count for "chef". The result and `report` warn
+of such rows, and no score changes:
+
+    Check searches.csv. Rows that may be miscounted: 1, the first on line 4.
+
+That counts each row whose query is in neither results file, and either has a line break inside, as
+stray quotes can cause, or would match one but for capitals from A to Z, byte-order marks and
+zero-width spaces.
+
+Other damage can look like a good row, and change the winner with no warning. A last row that's cut
+short at `chef,50` counts as 50, and `chef,5,000` counts as 5 if it spills into a spare column.
+Stray quotes in a spare column can hide the rows between them.
+
 ## The score
 A version's score is the sum of each result's rating times its position's weight. The weights are
 squares, counted up from the lowest position in either file, so with ten results a query they're

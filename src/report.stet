@@ -56,6 +56,7 @@ fn write(
   text += weighting(traffic)
   text += "Pairs rated: {rated.with_commas()} of {stakes.size.with_commas()}\n"
   text += export_warnings(covered)
+  if traffic is some(counted) { text += count_warning(counted.doubtful_lines) }
   text += section("Queries that got worse", worse, findings.size, listings, traffic)
   if not doubtful.is_empty() {
     text += section(
@@ -93,6 +94,12 @@ fn export_warnings(covered: Coverage) -> Text {
 
 fn export_warning(topic: Str, in_old: Int, in_new: Int) -> Text {
   "Check the exports. {topic}: old {in_old.with_commas()}, new {in_new.with_commas()}.\n"
+}
+
+fn count_warning(doubtful_lines: [Size]) -> Text {
+  first = doubtful_lines.first() else return ""
+  rows = "{doubtful_lines.size.with_commas()}, the first on line {first.with_commas()}"
+  "Check searches.csv. Rows that may be miscounted: {rows}.\n"
 }
 
 fn section(

@@ -133,9 +133,15 @@ fn read_file<T: Owned>(
   }
 }
 
+fn parse_rows<T: csv.Csv + Owned>(text: Str) -> List<T> {
+  var reader = row_reader<T>(text), rows = List<T>()
+  while next_row<T>(edit reader) is some(row) { rows.push(row) }
+  rows
+}
+
 // Finds T's columns whatever capitals and spaces their headings have. Other headings are left as
 // they are, so "notes" and "Notes" don't clash.
-fn parse_rows<T: csv.Csv + Owned>(text: Str) -> List<T> {
+fn row_reader<T: csv.Csv + Owned>(text: Str) -> csv.Reader {
   columns = csv.column_names<T>()
   var top = csv.reader(text, ',')
   _ = top.next()
@@ -153,13 +159,17 @@ fn parse_rows<T: csv.Csv + Owned>(text: Str) -> List<T> {
   // This refuses a missing column even if there are no rows, and gives the headings' own line.
   var headings = "\n".repeat(top.line - 1)
   csv.add_exact_row(edit headings, reader.names, ',')
-  var rows = csv.decode<T>(headings, ',', cell_options)
+  _ = csv.decode<T>(headings, ',', cell_options)
+  reader
+}
+
+fn next_row<T: csv.Csv + Owned>(edit reader: csv.Reader) -> T? {
   while reader.next() {
     // A spreadsheet saves a blank row as commas.
-    if reader.row.any(cell => not cell.is_empty()) { rows.push(reader.decode<T>(cell_options)) }
+    if reader.row.any(cell => not cell.is_empty()) { return reader.decode<T>(cell_options) }
   }
 
-  rows
+  none
 }
 
 fn plain_heading(heading: Str) -> Text { unicode.trim(heading).lower_ascii() }
@@ -227,10 +237,17 @@ fn parse_searches(text: Str, old_hits: [Hit], new_hits: [Hit]) -> Traffic {
   }
 
   wanted = queries_in(old_hits).union(queries_in(new_hits))
+  loosely_wanted = Set.of(wanted.map(query => loose_spelling(query)))
   var traffic = Traffic { by_query: Map<Text, Searches>(), in_file: 0 }
-  for row in parse_rows<SearchRow>(text) {
+  var reader = row_reader<SearchRow>(text)
+  while next_row<SearchRow>(edit reader) is some(row) {
     query = unicode.trim(row.query)
-    if wanted.has(query) { traffic.by_query.get_or_insert(query, 0) += row.searches }
+    if wanted.has(query) {
+      traffic.by_query.get_or_insert(query, 0) += row.searches
+    } else if loosely_wanted.has(loose_spelling(query)) or has_line_break(query) {
+      traffic.doubtful_lines.push(reader.line)
+    }
+
     traffic.in_file += row.searches
   }
 
@@ -249,3 +266,13 @@ fn parse_searches(text: Str, old_hits: [Hit], new_hits: [Hit]) -> Traffic {
 
   traffic
 }
+
+// Ignores capitals from A to Z, byte-order marks and zero-width spaces. Taking those out can leave
+// a space at an end, where it doesn't count.
+fn loose_spelling(query: Str) -> Text {
+  visible = query.replace("\u{feff}", "").replace("\u{200b}", "")
+  unicode.trim(visible).lower_ascii()
+}
+
+// Two stray quotes make one query of all the rows between them.
+fn has_line_break(query: Str) -> Bool { query.has('\n') or query.has('\r') }

@@ -3,7 +3,12 @@
 pub type Searches = Int where it >= 0
 
 // `by_query` has just the queries in the results files, and `in_file` is all of searches.csv.
-pub data Traffic { by_query: Map<Text, Searches>, in_file: Searches }
+// `doubtful_lines` has the first line of each row that may be miscounted, for the warning.
+pub data Traffic {
+  by_query: Map<Text, Searches>,
+  in_file: Searches,
+  doubtful_lines: List<Size> = [],
+}
 
 pub fn Traffic.in_results(self) -> Int { @by_query.values().sum() }
 
