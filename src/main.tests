@@ -923,3 +923,54 @@ test "the warning about counts has commas, and follows those about exports" with
     ]
   })
 }
+
+const replaced_warning = "Not saved, because the folder has been replaced. Quit and start again."
+
+fn move_folder(from: Path, to: Path) {
+  main_host().run_function(() => io.rename(from, to) catch e { panic("{e}") })
+}
+
+test "a sitting saves nothing while another study has its folder's name" with scenarios {
+  with_tool(() => {
+    write_listings(["a", "b", "c", "d", "e", "f"])
+    write_results("chef,1,a\ncook,1,e\nnurse,1,c", "chef,1,b\ncook,1,f\nnurse,1,d")
+    process = start_judging()
+    answer(process, "30", "E", "cook", 4)
+    two_ratings = read_file("s/ratings.json")
+
+    move_folder("s", "aside")
+    write_listings(["a", "b"])
+    write_results("chef,1,a", "chef,1,b")
+    for key in ["2", "u"] {
+      process.type_text(key)
+      scenarios.wait(1s)
+      expect read_file("s/ratings.json") is none and read_file("aside/ratings.json") == two_ratings
+      for phrase in [replaced_warning, "2 rated this sitting", "│ E ", "│ cook "] {
+        expect screen(process).contains(phrase)
+      }
+    }
+
+    move_folder("s", "fresh")
+    move_folder("aside", "s")
+    press(process, "2", "3 rated this sitting")
+    expect not screen(process).contains("Not saved")
+    expect run_command("report s").stdout.contains("Pairs rated: 3 of 6")
+  })
+}
+
+test "in a copy that has taken the folder's name, only its own reviewer saves" with scenarios {
+  with_tool(() => {
+    first = start_judging()
+    press(first, "", "Chef")
+    move_folder("s", "aside")
+    for (path, contents) in team_files { write_file(path, contents) }
+    second = start_judging()
+    press(second, "", "Chef")
+
+    first.type_text("0")
+    press(second, "3", "Clerk")
+    press(first, "", replaced_warning)
+    expect run_command("report s").stdout.contains("new minus old: -9 to +21\n")
+    expect read_file("aside/ratings.json") is none
+  })
+}
