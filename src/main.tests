@@ -974,3 +974,68 @@ test "in a copy that has taken the folder's name, only its own reviewer saves" w
     expect read_file("aside/ratings.json") is none
   })
 }
+
+// Returns each file below the working folder, with its contents.
+fn all_files() -> List<(Text, Text?)> {
+  entries = main_host().run_function(() => io.walk(".", _ => true) catch e { panic("{e}") })
+  entries
+    .filter(entry => entry.stat.kind is :file)
+    .map(entry => (entry.name, read_file(entry.name)))
+}
+
+// What another folder has as its ratings.json.
+type Impostor = unrated | exact_copy | rated | damaged
+
+fn write_impostor(impostor: Impostor, own_ratings: Text?) {
+  for (path, contents) in team_files { write_file(path, contents) }
+  match impostor {
+    :unrated => {}
+    :exact_copy => if own_ratings is some(text) { write_file("s/ratings.json", text) }
+    :rated => write_ratings([("pilot", "a", 2)])
+    :damaged => write_file("s/ratings.json", "oops")
+  }
+}
+
+// Four 1s are needed to settle the study, so a key's effect follows from how many are rated.
+test "a key saves in the sitting's own folder, and changes no file while another has its name" (
+  seed: u64,
+) with scenarios {
+  var rng = random.new(seed)
+  steps = List.filled_by(6, _ => (["1", "1", "u"][rng.below(3)], Impostor.all[rng.below(4)]))
+  with_tool(() => {
+    process = start_judging()
+    press(process, "", "0 rated this sitting")
+    var rated = 0
+    for at, (key, impostor) in steps {
+      next = if key == "u" { max(rated - 1, 0) } else { min(rated + 1, 4) }
+      move_folder("s", "aside")
+      write_impostor(impostor, read_file("aside/ratings.json"))
+      before = all_files()
+      expect before.has(("aside/old.csv", read_file("s/old.csv")))
+      process.type_text(key)
+      scenarios.wait(1s)
+      expect all_files() == before and screen(process).contains("{rated} rated this sitting")
+      expect screen(process).contains(replaced_warning) == (next != rated)
+
+      move_folder("s", "./impostor{at}")
+      move_folder("aside", "s")
+      process.type_text(key)
+      scenarios.wait(1s)
+      rated = next
+      expect screen(process).contains("{rated} rated this sitting")
+      expect run_command("report s").stdout.contains("Pairs rated: {rated} of 4")
+    }
+  })
+}
+
+test "a folder that's only moved away hasn't been replaced" with scenarios {
+  with_tool(() => {
+    process = start_judging()
+    press(process, "3", "Clerk")
+    move_folder("s", "aside")
+    if each(false, true) { write_file("s", "a plain file") }
+    before = all_files()
+    press(process, each("0", "u"), "Not saved, so press it again")
+    expect all_files() == before
+  })
+}
