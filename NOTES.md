@@ -27,6 +27,7 @@ None.
 13. The listing that's named as a worse query's biggest loss has been rated for that query, and no
     other rated listing cost the query more.
 14. The counts of searches never change a query's "Biggest loss" line.
+15. A key that's pressed after the folder was replaced writes nothing.
 
 ## Other rules
 - A version that can no longer lose, but can still tie, hasn't won. The questions go on until it's
@@ -49,7 +50,6 @@ None.
 - Spaces around a query don't count when looking for doubtful rows either, even behind an invisible
   character. A line break is an LF or a CR, and one at either end of a query is just a space.
 - A doubtful row is counted even if it has 0 searches, or repeats another.
-- The counts are read when a sitting starts, so a change to them takes effect in the next one.
 - The positions' weights and the warnings about exports take in even a query with 0 searches.
 - The report's rows go by the low end of the range times the searches, and then by the low end, the
   high end and the query. One search is singular, even in "Together: 1 of 1 search".
@@ -72,6 +72,7 @@ None.
 - If something else adds or changes a saved rating during a sitting, ratings and undo are refused,
   and the screen says to start again. A rating for the pair on the screen is just replaced, and ones
   that were removed are put back. A change that's made during a save can still be lost.
+- If the folder's name leads to no folder at all, that's a failed save, with its usual warning.
 - A link can't lead out of the folder, and ratings can't be saved if ratings.json is a link.
 - In a short window, the question is cut off from the bottom, to leave room for a warning and the keys.
 - A query that's too long for the window is cut off, and doesn't scroll.

@@ -63,6 +63,11 @@ Put your UTF-8 CSV files in a folder, as in example/. The ratings are saved ther
 Headings may have any capitals from A to Z, and any kind of space around them. A file with two
 headings for one of these columns is refused.
 
+A sitting reads the CSV files when it starts, so a change to one takes effect at the next sitting.
+While the folder's name leads to a different folder, even an exact copy, ratings and undo are refused
+and neither folder changes. That's checked at each key, so it can miss a folder that's replaced in
+the middle of a save.
+
 Run `report` once before anyone rates. If a results file has a mistake, `report` says what it is.
 `judge` says only that there is one, since the details could show which version has a listing.
 

@@ -2,6 +2,7 @@
 // holds, and that says nothing of either version until the result is revealed.
 part blindness
 
+import ./folders { LockedFolder }
 import ./queries
 import ./questions { is_next, is_worth_asking }
 import ./ratings { Pair, Rating, Ratings, can_become, with_rating, without_rating }
@@ -23,8 +24,11 @@ pub type Stage = asking(Question) | settled(open_queries: Size) | revealed(Text)
 // Something else has added or changed a saved rating, which this sitting's next save would erase.
 pub data Outdated {}
 
+// The folder's name now leads to a different folder.
+pub data Replaced {}
+
 pub type App {
-  folder: Path,
+  folder: LockedFolder,
   material: Study,
   given: Ratings,
   goal: Goal = :winner,
@@ -104,7 +108,7 @@ spec fn asks_next(
     and question.most_left == stakes.count(stake => is_worth_asking(stake, given, scale))
 }
 
-pub fn App.new(take folder: Path, take material: Study, take given: Ratings) -> App {
+pub fn App.new(take folder: LockedFolder, take material: Study, take given: Ratings) -> App {
   claim identical(result.material, material) and identical(result.given, given)
   claim result.goal is :winner and result.rated_now.is_empty() and result.stage is not :revealed(_)
 
@@ -174,8 +178,14 @@ fn App.commit(edit self, take changed: Ratings, take rated_now: List<Pair>) {
   proved require rated_now.all_distinct(pair => pair)
 
   claim if succeeds { identical(@given, changed) and @rated_now == rated_now }
-  claim if succeeds { saved.save(folder: @folder, given: @given) returned _ }
+  claim if succeeds { saved.save(folder: @folder.path, given: @given) returned _ }
   claim if fails { identical(self, old self) }
+
+  // Each save follows a fresh check that the name still leads to this sitting's folder.
+  claim before saved.save(path, _) {
+    identical(path, (old @folder).path)
+      and last LockedFolder.is_replaced(old @folder) returned false
+  }
 
   // A save erases no rating that was just read, unless it's being asked about or undone.
   claim before saved.save(_, written) {
@@ -186,8 +196,9 @@ fn App.commit(edit self, take changed: Ratings, take rated_now: List<Pair>) {
     }
   }
 
-  if not @knows_all(saved.load(@folder)) { fail Outdated {} }
-  saved.save(@folder, changed)
+  if @folder.is_replaced() { fail Replaced {} }
+  if not @knows_all(saved.load(@folder.path)) { fail Outdated {} }
+  saved.save(@folder.path, changed)
   @given = changed
   @rated_now = rated_now
   @stage = blind_stage(@material, @given, @goal)
@@ -201,13 +212,15 @@ pub fn App.rate(edit self, rating: Rating) {
       and not (old @given).has(question.pair)
       and agree_except(@given, old @given, question.pair)
       and @rated_now == old @rated_now + [question.pair]
-      and saved.save(folder: @folder, given: @given) returned _
+      and saved.save(folder: @folder.path, given: @given) returned _
   }
 
   claim if fails or (old @stage) is not :asking(_) { identical(self, old self) }
   claim if fails {
     saved.save failed _
       or saved.load failed _
+      or LockedFolder.is_replaced failed _
+      or LockedFolder.is_replaced returned true
       or (last saved.load returned on_disk and not can_become(on_disk, @given))
   }
 
@@ -226,13 +239,15 @@ pub fn App.undo(edit self) {
       and not @given.has(latest)
       and agree_except(@given, old @given, latest)
       and @rated_now + [latest] == old @rated_now
-      and saved.save(folder: @folder, given: @given) returned _
+      and saved.save(folder: @folder.path, given: @given) returned _
   }
 
   claim if fails or not is_allowed { identical(self, old self) }
   claim if fails {
     saved.save failed _
       or saved.load failed _
+      or LockedFolder.is_replaced failed _
+      or LockedFolder.is_replaced returned true
       or (last saved.load returned on_disk and not can_become(on_disk, @given))
   }
 

@@ -1,13 +1,13 @@
 import io
 import system { FakeDisk }
 import ./model { possible_differences }
-import ./samples { Job, Query, hits_of, ranked, small_study, study_of }
+import ./samples { Job, Query, hits_of, ranked, small_study, study_of, working_folder }
 
 with Fs, Disk, FileInfo, FileControl = FakeDisk.new()
 
 fn after_rating(answers: [Rating]) -> App {
   io.remove("ratings.json")
-  var app = App.new(".", small_study(), Ratings())
+  var app = App.new(working_folder(), small_study(), Ratings())
   for answer in answers { app.rate(answer) }
   app
 }
@@ -24,7 +24,7 @@ test "the questions stop as soon as the winner is settled" {
 
 test "identical rankings need no questions" {
   hits = ranked("chef", ["Chef", "Clerk"])
-  expect App.new(".", study_of(hits, hits), Ratings()).stage is :settled(_)
+  expect App.new(working_folder(), study_of(hits, hits), Ratings()).stage is :settled(_)
 }
 
 test "undo asks again, even after the rating that settled it" {
@@ -38,7 +38,7 @@ test "undo asks again, even after the rating that settled it" {
 
 test "an earlier sitting's ratings are kept, even for a pair that's no longer found" {
   gone = Pair { query: "pilot", listing: "Pilot" }
-  var app = App.new(".", small_study(), Map.of_pairs([(gone, 2)]))
+  var app = App.new(working_folder(), small_study(), Map.of_pairs([(gone, 2)]))
   app.undo()
   app.rate(1)
   expect saved.load(".").values() == [2, 1]
@@ -97,7 +97,7 @@ test "rating on skips the queries that are already decided" {
     ranked("driver", ["Trucker", "Golfer"]),
     ranked("chef", ["Chef", "Cook", "Baker"]) + ranked("driver", ["Trucker", "Golfer", "Pilot"]),
   )
-  var app = App.new(".", material, Ratings())
+  var app = App.new(working_folder(), material, Ratings())
   app.rate(3)
   expect app.stage is :settled(1)
   app.keep_rating()
@@ -119,7 +119,7 @@ test "at every step, a sitting agrees with trying every remaining rating" (
   old_hits = hits_of(old_found)
   new_hits = hits_of(new_found)
   deepest = (old_hits + new_hits).map(hit => hit.position).max() else 0
-  var app = App.new(".", study_of(old_hits, new_hits), Ratings())
+  var app = App.new(working_folder(), study_of(old_hits, new_hits), Ratings())
   while app.stage is :asking(question) {
     possible = possible_differences(old_hits, new_hits, deepest, app.given)
     expect possible.any(each => each.sign() != possible[0].sign())

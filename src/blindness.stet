@@ -23,7 +23,7 @@ spec fn are_twins(one: App, other: App) -> Bool {
 
 // This holds whatever the counts are, and whatever ratings were saved earlier.
 pub proof fn start_as_twins(
-  folder: Path,
+  folder: LockedFolder,
   listings: Listings,
   first: [Hit],
   second: [Hit],

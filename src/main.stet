@@ -8,6 +8,7 @@ import screen_io { ScreenIo }
 import terminal
 import extra/term_ui as ui
 import ./app { App }
+import ./folders { LockedFolder }
 import ./report
 import ./saved
 import ./study { BadFile, BadResults }
@@ -56,11 +57,11 @@ fn judge(folder: Path) -> u8 {
   // A sitting starts from all the ratings that were saved, so its first save drops none of them.
   claim before App.new(_, _, given) { last saved.load returned loaded and identical(loaded, given) }
 
-  _lock = io.lock("{folder}/", 0s) catch io.Error { reason: :busy, .. } {
+  lock = io.lock("{folder}/", 0s) catch io.Error { reason: :busy, .. } {
     return io.report(1, "whichsearch: someone is already judging in that folder")
   }
 
-  var sitting = App.new(folder, study.load(folder), saved.load(folder))
+  var sitting = App.new(LockedFolder.new(folder, lock), study.load(folder), saved.load(folder))
   ending = run_on_screen(edit sitting) catch e {
     return io.report(1, "whichsearch: can't use the terminal: {e}")
   }

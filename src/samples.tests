@@ -1,9 +1,14 @@
 // Studies that the other tests share.
+import io
 import random
+import ./folders { LockedFolder }
 import ./ranking { Hit }
 import ./ratings { Pair, Ratings }
 import ./study { Listing, Listings, Study }
 import ./traffic { Searches, Traffic }
+
+// Nothing removes this folder, so its lock needn't be kept.
+pub fn working_folder() -> LockedFolder { LockedFolder.new(".", io.lock("./")) }
 
 pub fn ranked(query: Str, listings: [Str]) -> List<Hit> {
   List.filled_by(listings.size, at => Hit {

@@ -2,7 +2,8 @@
 import io
 import extra/term_ui as ui
 import extra/tui { Run, Style }
-import ./app { App, Outdated, Question }
+import ./app { App, Outdated, Question, Replaced }
+import ./folders { LockedFolder }
 import ./ratings { Rating }
 import ./saved
 import ./study { BadFile, Listing }
@@ -21,7 +22,7 @@ const accent = Style { color: :cyan, bold: true }
 // `warning` says why the last change wasn't saved. It's empty once the sitting has moved on.
 pub fn show(edit sitting: App, edit warning: Text) {
   // The screen can't get around the sitting by reading the results for itself.
-  claim never uses files except [saved.load, saved.save]
+  claim never uses files except [saved.load, saved.save, LockedFolder.is_replaced]
 
   // No key can use the warning to say anything but why a change wasn't saved.
   claim warning == old warning or warning.is_empty() or attempt returned warning
@@ -89,12 +90,13 @@ fn handle_keys(edit sitting: App, edit warning: Text) {
 }
 
 // Makes a change, and returns the warning to show.
-fn attempt(change: fn() fails io.Error | BadFile | Outdated) -> Text {
+fn attempt(change: fn() fails io.Error | BadFile | Outdated | Replaced) -> Text {
   change() catch e {
     return match e {
       io.Error(error) => "Not saved, so press it again: {error}"
       BadFile(bad) => "Not saved, because {bad.name} is damaged: {bad.reason}"
       Outdated(_) => "Not saved, because ratings.json has changed. Quit and start again."
+      Replaced(_) => "Not saved, because the folder has been replaced. Quit and start again."
     }
   }
 

@@ -5,7 +5,7 @@ import ./ranking { Hit }
 import ./ratings { Pair, Ratings }
 import ./samples {
   Job, Query, hits_of, random_hits, random_counts, random_ratings, random_study, random_traffic,
-  ranked, small_new, small_old, small_study, study_of, traffic_of,
+  ranked, small_new, small_old, small_study, study_of, traffic_of, working_folder,
 }
 import ./saved
 import ./study { Study }
@@ -19,7 +19,7 @@ type Desk { sitting: App, session: ui.Session, warning: Text = "" }
 // Starts a sitting with nothing saved.
 fn Desk.new(take material: Study, size: (Int, Int) = (80, 24)) -> Desk {
   io.remove("ratings.json")
-  Desk { sitting: App.new(".", material, Map()), session: ui.Session.new(size) }
+  Desk { sitting: App.new(working_folder(), material, Map()), session: ui.Session.new(size) }
 }
 
 fn Desk.press(edit self, keys: Str) -> tui.Frame {
@@ -31,7 +31,10 @@ fn Desk.press(edit self, keys: Str) -> tui.Frame {
 
 // Starts a sitting from the saved ratings.
 fn Desk.resume(take material: Study) -> Desk {
-  Desk { sitting: App.new(".", material, saved.load(".")), session: ui.Session.new((80, 24)) }
+  Desk {
+    sitting: App.new(working_folder(), material, saved.load(".")),
+    session: ui.Session.new((80, 24)),
+  }
 }
 
 fn screen_after(keys: Str) -> Text {
