@@ -1039,3 +1039,21 @@ test "a folder that's only moved away hasn't been replaced" with scenarios {
     expect all_files() == before
   })
 }
+
+test "an undo cancels k if it opens the winner again, and otherwise keeps it" with scenarios {
+  with_tool(() => {
+    write_listings(["a", "b", "c", "d", "e", "f", "g", "h", "i", "j", "k", "l"])
+    write_results(
+      rows_of("chef", ["a"]) + rows_of("nurse", ["c", "d", "e", "f", "g"]),
+      rows_of("chef", ["b"]) + rows_of("nurse", ["h", "i", "j", "k", "l"]),
+    )
+    write_searches("chef,5\nnurse,0\n")
+    process = start_judging()
+    answer(process, "12k", "C", "nurse", 10)
+    answer(process, "u", "B", "chef", 1)
+    press(process, "2", "It's settled.")
+    answer(process, "k", "C", "nurse", 10)
+    answer(process, "2", "H", "nurse", 9)
+    answer(process, "u", "C", "nurse", 10)
+  })
+}
