@@ -215,6 +215,12 @@ pub fn App.rate(edit self, rating: Rating) {
       and saved.save(folder: @folder.path, given: @given) returned _
   }
 
+  // Each rating lowers "At most", and no question has 0 to go. So it covers every question until
+  // the sitting stops.
+  claim if succeeds and (old @stage) is :asking(answered) and @stage is :asking(next) {
+    0 < next.most_left < answered.most_left
+  }
+
   claim if fails or (old @stage) is not :asking(_) { identical(self, old self) }
   claim if fails {
     saved.save failed _

@@ -227,7 +227,11 @@ pub fn Model.press(edit self, key: Str, can_save: Bool) {
       @given[pair] = Rating(key[0] - '0')
       @rated_now.push(pair)
     }
-    "u" => if can_save and @rated_now.pop() is some(pair) { @given.swap_remove(pair) }
+    "u" => if can_save and @rated_now.pop() is some(pair) {
+      @given.swap_remove(pair)
+      (least, most) = overall(@ranges())
+      if least.sign() != most.sign() { @keeps_rating = false }
+    }
     "k" => if shown.undecided > 0 { @keeps_rating = true }
     "\r" => @has_seen_result = shown.pair is none
     else => {}

@@ -136,6 +136,19 @@ test "k goes on to decide the open queries" {
   expect screen_after("30k03\r").contains(each("got worse: 1 of 2", "-9  driver"))
 }
 
+test "without counts too, only a saved undo that opens the winner cancels k" {
+  expect screen_after("30ku0") == screen_after("30")
+  expect screen_after("30k1u") == screen_after("30k")
+
+  expected = screen_after("30k1")
+  var desk = Desk.new(small_study())
+  _ = desk.press("30k")
+  set_disk(false)
+  expect desk.press("u").text().contains("Not saved")
+  set_disk(true)
+  expect desk.press("1").text() == expected and expected.contains("Trucker")
+}
+
 test "until the result, every screen is the same if the versions change places" (
   first: List<(Query, Job)>,
   second: List<(Query, Job)>,
