@@ -28,6 +28,7 @@ None.
     other rated listing cost the query more.
 14. The counts of searches never change a query's "Biggest loss" line.
 15. A key that's pressed after the folder was replaced writes nothing.
+16. Unless I undo, "At most" covers every question before the sitting next stops.
 
 ## Other rules
 - A version that can no longer lose, but can still tie, hasn't won. The questions go on until it's

@@ -12,7 +12,7 @@ and reports the queries that got worse.
 |-|-|
 | `0` `1` `2` `3` | Rates the listing: no fit, weak, good or great |
 | Arrows, Page Up, Page Down | Scroll a long listing or result |
-| `u` | Undoes this sitting's last rating |
+| `u` | Undoes this sitting's last rating. If that opens the winner again, it cancels `k` |
 | `k` | Once the winner is settled, keeps rating until every query is decided too |
 | Enter | Once the winner is settled, shows the result and ends this sitting's rating |
 | `q` | Quits. Each rating is already saved, and the next sitting carries on |
@@ -172,11 +172,12 @@ report prints the winner, numbers and queries that were worked out.
 - **The questions.** While the winner is open, you're asked about the unrated pair whose difference
   in weight, times its query's searches, is largest, and never about one that both versions place
   alike or whose query has 0 searches. The question comes with that pair's listing. "Questions to
-  go" counts the unrated pairs that can move the score. That leaves out queries with 0 searches, so
-  it can be too low if you press `k` and then undo until the winner is open again.
+  go" counts the unrated pairs that can move the score. Unless you undo, it covers every question
+  before the sitting next stops, even after `k`.
 - **Rating and undo.** A rating is the digit that you pressed, and goes to the pair that's being
   asked about. Undo takes back this sitting's latest. Neither changes another rating, and nothing
-  changes once the result is seen. Each action needs its own key.
+  changes once the result is seen. Each action needs its own key. An undo cancels `k` just when it's
+  saved and opens the winner again.
 - **The queries.** One that's reported as worse is worse however the rest is rated, and any that
   could end up worse is reported as worse or maybe worse. The counts of searches change no query's
   range. After `k` you're asked about the undecided queries, in the same order, until none is left

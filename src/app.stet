@@ -46,6 +46,13 @@ pub type App {
     else => is_due(@stage, @material, @given, @goal)
   }
 
+  // The reviewer keeps rating only while the winner is settled. Otherwise the count of the winner's
+  // questions would leave out those that followed.
+  claim if @goal is :every_query { not is_open(@material.stakes, @given, :all_searches) }
+
+  // "At most" counts the question on the screen.
+  claim if @stage is :asking(question) { question.most_left > 0 }
+
   // No pair is asked about twice, and each rating of this sitting is still there.
   claim if @stage is :asking(question) { not @given.has(question.pair) }
   claim every pair in @rated_now { @given.has(pair) }
@@ -63,11 +70,16 @@ pub type App {
   claim every method except [show_result] {
     (@stage is :revealed(_)) == ((old @stage) is :revealed(_))
   }
-  claim every method except [keep_rating] { @goal == old @goal }
+  claim every method except [keep_rating, undo, commit] { @goal == old @goal }
 
 // Says that the two differ in no rating but that of `pair`.
 spec fn agree_except(one: Ratings, other: Ratings, pair: Pair) -> Bool {
   every each: Pair { each == pair or one.get(each) == other.get(each) }
+}
+
+// A change that leaves the winner open cancels the wish to keep rating.
+spec fn goal_after(before: Goal, material: Study, changed: Ratings) -> Goal {
+  if is_open(material.stakes, changed, :all_searches) { :winner } else { before }
 }
 
 // Says that this is the stage to show until the result is revealed. The questions go on while the
@@ -179,6 +191,7 @@ fn App.commit(edit self, take changed: Ratings, take rated_now: List<Pair>) {
 
   claim if succeeds { identical(@given, changed) and @rated_now == rated_now }
   claim if succeeds { saved.save(folder: @folder.path, given: @given) returned _ }
+  claim if succeeds { @goal == goal_after(old @goal, @material, @given) }
   claim if fails { identical(self, old self) }
 
   // Each save follows a fresh check that the name still leads to this sitting's folder.
@@ -202,6 +215,7 @@ fn App.commit(edit self, take changed: Ratings, take rated_now: List<Pair>) {
   @given = changed
   @rated_now = rated_now
   @stage = blind_stage(@material, @given, @goal)
+  if @stage is :asking(next) and next.progress is :open_winner { @goal = :winner }
 }
 
 pub fn App.rate(edit self, rating: Rating) {
@@ -215,10 +229,10 @@ pub fn App.rate(edit self, rating: Rating) {
       and saved.save(folder: @folder.path, given: @given) returned _
   }
 
-  // Each rating lowers "At most", and no question has 0 to go. So it covers every question until
-  // the sitting stops.
+  // Each rating lowers "At most", which is never 0, so it covers every question until the sitting
+  // stops.
   claim if succeeds and (old @stage) is :asking(answered) and @stage is :asking(next) {
-    0 < next.most_left < answered.most_left
+    next.most_left < answered.most_left
   }
 
   claim if fails or (old @stage) is not :asking(_) { identical(self, old self) }
@@ -231,7 +245,11 @@ pub fn App.rate(edit self, rating: Rating) {
   }
 
   :asking(question) = @stage else return
-  @commit(with_rating(@given, question.pair, rating), @rated_now + [question.pair])
+  changed = with_rating(@given, question.pair, rating)
+  proof score.settled_stays_settled(@material.stakes, @given, changed, :all_searches)
+  proof questions.fewer_are_left(@material.stakes, @given, changed, question.pair, :all_searches)
+  proof queries.undecided_have_fewer_left(@material.stakes, @given, changed, question.pair)
+  @commit(changed, @rated_now + [question.pair])
 }
 
 pub fn App.can_undo(self) -> Bool { not @rated_now.is_empty() and @stage is not :revealed(_) }
@@ -245,6 +263,7 @@ pub fn App.undo(edit self) {
       and not @given.has(latest)
       and agree_except(@given, old @given, latest)
       and @rated_now + [latest] == old @rated_now
+      and @goal == goal_after(old @goal, @material, @given)
       and saved.save(folder: @folder.path, given: @given) returned _
   }
 

@@ -94,6 +94,7 @@ pub fn undo_twins(edit one: App, edit other: App) {
 
   one.undo()
   other.undo()
+  proof bounds_are_mirrored(one.material.stakes, other.material.stakes, one.given, :all_searches)
 }
 
 pub fn keep_rating_twins(edit one: App, edit other: App) {

@@ -1,5 +1,5 @@
 // Chooses what to ask the reviewer.
-import ./ratings { Pair, Ratings }
+import ./ratings { Pair, Ratings, can_become }
 import ./score { Scale, Stake, bounds, exact_swing, is_open }
 
 // Over all the searches, nothing is worth asking about a query that has none.
@@ -66,5 +66,20 @@ pub proof fn never_run_out_early(stakes: [Stake], so_far: Ratings, scale: Scale)
 pub proof fn open_has_a_question(stakes: [Stake], so_far: Ratings, scale: Scale) {
   claim if is_open(stakes, so_far, scale) {
     any stake in stakes { is_worth_asking(stake, so_far, scale) }
+  }
+}
+
+pub proof fn fewer_are_left(
+  stakes: [Stake],
+  so_far: Ratings,
+  later: Ratings,
+  rated: Pair,
+  scale: Scale,
+) {
+  require can_become(so_far, later), later.has(rated)
+
+  claim if is_next(rated, stakes, so_far, scale) {
+    stakes.count(stake => is_worth_asking(stake, later, scale))
+      < stakes.count(stake => is_worth_asking(stake, so_far, scale))
   }
 }

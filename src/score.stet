@@ -112,6 +112,17 @@ pub fn Bounds.verdict(self) -> Verdict {
 
 pub fn Bounds.is_settled(self) -> Bool { @verdict() is not :open }
 
+pub proof fn settled_stays_settled(stakes: [Stake], so_far: Ratings, later: Ratings, scale: Scale) {
+  require can_become(so_far, later)
+
+  claim if is_open(stakes, later, scale) { is_open(stakes, so_far, scale) }
+
+  // More ratings only narrow the range.
+  prove lowest(stakes, so_far, scale) <= lowest(stakes, later, scale)
+  prove lowest(stakes, later, scale) <= highest(stakes, later, scale)
+  prove highest(stakes, later, scale) <= highest(stakes, so_far, scale)
+}
+
 // Rates the rest so as to help one version most. Only the proof below calls this.
 fn rate_the_rest(stakes: [Stake], so_far: Ratings, toward: Int) -> Ratings {
   proved require has_each_pair_once(stakes)
