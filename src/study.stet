@@ -267,9 +267,12 @@ fn parse_searches(text: Str, old_hits: [Hit], new_hits: [Hit]) -> Traffic {
   traffic
 }
 
-// Ignores capitals from A to Z, byte-order marks and zero-width spaces. Taking those out can leave
-// a space at an end, where it doesn't count.
+// Ignores a trimmed query's capitals from A to Z, byte-order marks and zero-width spaces. Taking
+// those out can leave a space at an end, where it doesn't count.
 fn loose_spelling(query: Str) -> Text {
+  // This saves two copies for most rows of a long log.
+  if query.is_ascii() { return query.lower_ascii() }
+
   visible = query.replace("\u{feff}", "").replace("\u{200b}", "")
   unicode.trim(visible).lower_ascii()
 }
