@@ -151,7 +151,9 @@ who recognizes a listing from the live search could still learn something about 
 - **The order of the questions.** The first listings are those that the versions place most
   differently, and with searches.csv, tend to be for the busiest queries. The order doesn't say
   which version placed them higher.
-- **An earlier `report` or result,** if they've seen one. Someone else should check the exports.
+- **An earlier `report` or result,** if they've seen one. A result names no listing, but a reviewer
+  who remembers their ratings may work some out from its numbers. Someone else should check the
+  exports.
 
 ## What's proved
 These hold for any results, ratings and counts of searches. The proofs cover working out the
@@ -161,7 +163,8 @@ report prints the winner, numbers and queries that were worked out.
 - **Blindness.** If the versions changed places, you'd get the same questions and counts until you
   asked for the result. While the winner is open, they depend on which pairs are rated, and not on
   the ratings that you gave. The hints above remain. The only warning that a key can bring up is
-  about saving, and its wording is only tested.
+  about saving, and its wording is only tested. `judge` never calls the code that gives `report` its
+  full text, or the details of a mistake in a results file.
 - **The winner.** However the rest is rated, the final difference stays within its range, a declared
   winner has the higher score, and a declared tie stays one. Each end of the range can really be
   reached. A sitting offers the result only once the winner can't change. It does so right away,
@@ -189,8 +192,10 @@ report prints the winner, numbers and queries that were worked out.
 - **Saving.** A sitting starts from all the saved ratings, and moves on from a rating or an undo
   only once that's saved. It reads the ratings again before each save, and keeps all that it finds,
   except for the pair on the screen and the one being undone. An outside change that's made during
-  the save can still be lost. A rating or an undo is refused only if reading or saving fails, or if
-  the file has a rating that the sitting doesn't know. Nothing but saving the ratings writes a file.
+  the save can still be lost. Nothing is saved unless a check has just found that the folder hasn't
+  been replaced. That the check tells folders apart is only tested. A rating or an undo is refused
+  only if that check, reading or saving fails, or if the file has a rating that the sitting doesn't
+  know. Nothing but saving the ratings writes a file.
 
 ## What's checked at run time
 - A bad row or a damaged ratings.json is refused as it's read.
@@ -208,8 +213,11 @@ report prints the winner, numbers and queries that were worked out.
   counts multiplied, and have to match.
 - That no other key breaks blindness. Each key that the screen listens for, even one that's added
   later, and each on a US keyboard, is pressed with the versions both ways round.
+- That the result names no listing. It has to stay the same when the listings trade places.
+- That `judge` refuses any damaged results file in the same words.
 - The report's words, ranges, counts, order, biggest losses and warnings about exports, against the
   same model.
+- The warning about rows of searches.csv, on generated logs.
 - That a title or an id can't break its line, or send codes to the terminal.
 - Reading the CSV files, and that the ratings go to ratings.json and read back as they were written.
 - That an accepted rating survives a kill, a power cut or a failing disk, in simulation, and that a

@@ -153,3 +153,9 @@ has 900, so old should win.
 6. **An error from `judge` can say which version has a listing,** as in `new.csv: the query "chef"
    has the listing "head-chef" twice`. That matters only if the reviewer starts the program and
    the ids can be matched to titles. It isn't among README.md's "hints that remain".
+
+## Since the third review
+The second review's bug is fixed, and so is the third's point 6. A report now says when it isn't
+weighted, and warns of doubtful counts (the third's points 1 and 2, and the capitals in the second's
+point 2). A replaced folder is refused (the third's point 3). README.md gives the limits that remain
+of those points.
