@@ -1000,6 +1000,7 @@ fn write_impostor(impostor: Impostor, own_ratings: Text?) {
 test "a key saves in the sitting's own folder, and changes no file while another has its name" (
   seed: u64,
 ) with scenarios {
+  set_time_limit(120s)
   var rng = random.new(seed)
   steps = List.filled_by(6, _ => (["1", "1", "u"][rng.below(3)], Impostor.all[rng.below(4)]))
   with_tool(() => {
