@@ -1,24 +1,17 @@
 // These tests run the real main on a simulated machine.
+import io
 import random
-import extra/tui
 import server/scenarios {
   CommandResult, HostProcess, becomes_true, main_host, read_file, run_command, start_command,
   write_file,
 }
-
-// The questions are Chef for "chef" (+4), Clerk for "chef" (-4), and then the two for "driver"
-// (±3).
-const team_files: [(Str, [u8])] = [
-  ("s/listings.csv", "id,title\na,Chef\nb,Clerk\nc,Trucker\nd,Golfer\n".bytes),
-  ("s/old.csv", "query,position,listing\nchef,1,b\ndriver,1,c\ndriver,2,d\n".bytes),
-  ("s/new.csv", "query,position,listing\nchef,1,a\ndriver,1,d\ndriver,2,c\n".bytes),
-]
+import ./scenes/helpers {
+  answer, example_listings, example_new, example_old, example_searches, press, report_on, rows_of,
+  screen, see_result, start_judging, team_files, with_example, with_tool, write_listings,
+  write_ratings, write_results, write_searches, write_split_study,
+}
 
 const not_weighted = "Not weighted by searches: there's no searches.csv"
-
-fn with_tool(scene: fn()) {
-  scenarios.run(main, autostart: false, files: team_files, scene)
-}
 
 test "before any rating, the report says that everything is open" with scenarios {
   stdout = """
@@ -50,20 +43,6 @@ test "a bad or missing file is named" with scenarios {
     expect run_command("").exit_code == 2
   })
 }
-
-fn screen(process: HostProcess) -> Text {
-  var pane = tui.Pane.new(80, 24, 0)
-  _ = pane.push(process.terminal_output().bytes)
-  pane.frame(0).text()
-}
-
-// Types the keys, and waits for the screen to show the text.
-fn press(process: HostProcess, keys: Str, expected: Str) {
-  process.type_text(keys)
-  expect becomes_true(1s, () => screen(process).contains(expected))
-}
-
-fn start_judging() -> HostProcess { start_command("judge s", has_terminal: true) }
 
 test "a sitting carries on after a kill, and leaves its result on the terminal" with scenarios {
   with_tool(() => {
@@ -186,20 +165,6 @@ test "a key doesn't erase the ratings that were restored during the sitting" wit
   })
 }
 
-const example_listings: [u8] = embed "../example/listings.csv"
-const example_old: [u8] = embed "../example/old.csv"
-const example_new: [u8] = embed "../example/new.csv"
-
-const example_files: [(Str, [u8])] = [
-  ("s/listings.csv", example_listings),
-  ("s/old.csv", example_old),
-  ("s/new.csv", example_new),
-]
-
-fn with_example(scene: fn()) {
-  scenarios.run(main, autostart: false, files: example_files, scene)
-}
-
 test "the example's second screen is the same after a 0 as after a 3" with scenarios {
   with_example(() => {
     process = start_judging()
@@ -297,16 +262,6 @@ test "an export that's cut short is pointed out in the result, and not before" w
   })
 }
 
-fn write_results(old_rows: Str, new_rows: Str) {
-  write_file("s/old.csv", "query,position,listing\n{old_rows}")
-  write_file("s/new.csv", "query,position,listing\n{new_rows}")
-}
-
-fn report_on(old_rows: Str, new_rows: Str) -> CommandResult {
-  write_results(old_rows, new_rows)
-  run_command("report s")
-}
-
 test "a deeper export is pointed out before the winner is settled" with scenarios {
   stdout = """
     The winner isn't settled yet.
@@ -352,14 +307,11 @@ test "on the example, no key shows that the files have been exchanged" with scen
 // For each query, the old version finds only listing a, and the new one only b.
 fn with_three_queries(scene: fn()) {
   with_tool(() => {
-    write_file("s/listings.csv", "id,title\na,Job A\nb,Job B\nc,Job C\n")
-    write_file("s/old.csv", "query,position,listing\nchef,1,a\nnurse,1,a\nwelder,1,a\n")
-    write_file("s/new.csv", "query,position,listing\nchef,1,b\nnurse,1,b\nwelder,1,b\n")
+    write_listings(["a", "b", "c"], [("a", "Job A"), ("b", "Job B"), ("c", "Job C")])
+    write_results("chef,1,a\nnurse,1,a\nwelder,1,a\n", "chef,1,b\nnurse,1,b\nwelder,1,b\n")
     scene()
   })
 }
-
-fn write_searches(rows: Str) { write_file("s/searches.csv", "query,searches\n{rows}") }
 
 // Checks that both commands refuse searches.csv in the same words, and save nothing.
 fn searches_refusal() -> Text {
@@ -404,17 +356,11 @@ test "a searches.csv that's empty or a folder is refused" with scenarios {
 // The only query is "chef", with the most searches that a row can give. The versions share no
 // listing.
 fn write_deep_study(old_depth: Size, new_depth: Size) {
-  ids = List.filled_by(old_depth + new_depth, at => "{at}")
-  write_file("s/listings.csv", "id,title\n{ids.map(id => "{id},Job\n").join("")}")
-  write_file("s/old.csv", chef_results(ids[..old_depth]))
-  write_file("s/new.csv", chef_results(ids[old_depth..]))
+  names = List.filled_by(old_depth + new_depth, at => "{at}")
+  ids = names.map(name => name[..])
+  write_listings(ids)
+  write_results(rows_of("chef", ids[..old_depth]), rows_of("chef", ids[old_depth..]))
   write_searches("chef,1000000000\n")
-}
-
-fn chef_results(ids: [Text]) -> Text {
-  var text = "query,position,listing\n"
-  for above, id in ids { text += "chef,{above + 1},{id}\n" }
-  text
 }
 
 test "counts that could make either score too large are refused" with scenarios {
@@ -431,35 +377,6 @@ test "the deepest study that such counts allow has an exact difference" with sce
     expect run_command("report s").stdout.lines()[1]
       == "Final difference, new minus old: -998,500,500,000,000,000 to +998,500,500,000,000,000"
   })
-}
-
-const example_searches = """
-  Query,Searches,day
-  warehouse,3000,Mon
-  cdl driver,2000,Mon
-  night shift nurse,1000,Mon
-  part time barista,600,Mon
-  remote python developer,399,Mon
-  entry level accountant,1,Mon
-  plumber,3000,Mon
-  warehouse ,2000,Tue
-  """
-
-// Types the keys, and checks the next question.
-fn answer(process: HostProcess, keys: Str, title: Str, query: Str, most_left: Size) {
-  press(process, keys, "At most {most_left.with_noun("question")} to go")
-  expect screen(process).contains("│ {title} ") and screen(process).contains("│ {query} ")
-}
-
-// Ends a settled sitting, and returns the report. The sitting has to leave that on the terminal,
-// without its biggest losses.
-fn see_result(process: HostProcess) -> Text {
-  process.type_text("\rq")
-  expect process.wait_for_exit(1s) == 0
-  stdout = run_command("report s").stdout
-  blind_lines = stdout.lines().filter(line => not line.starts_with("    Biggest loss: "))
-  expect screen(process).trim_end() == blind_lines.join("\n")
-  stdout
 }
 
 test "on the example, the questions and the report follow the searches" with scenarios {
@@ -595,8 +512,10 @@ test "new counts reuse the ratings, and can open the winner again" with scenario
 
 test "of pairs that matter equally, the one that moved further comes first" with scenarios {
   with_three_queries(() => {
-    write_file("s/old.csv", "query,position,listing\nchef,1,a\nchef,2,b\nnurse,1,a\nnurse,2,b\n")
-    write_file("s/new.csv", "query,position,listing\nchef,1,a\nchef,2,c\nnurse,1,c\nnurse,2,b\n")
+    write_results(
+      rows_of("chef", ["a", "b"]) + rows_of("nurse", ["a", "b"]),
+      rows_of("chef", ["a", "c"]) + rows_of("nurse", ["c", "b"]),
+    )
     write_searches("chef,4\nnurse,1\n")
     process = start_judging()
     answer(process, "", "Job A", "nurse", 4)
@@ -620,25 +539,6 @@ test "the example's biggest loss is the same once the counts are gone" with scen
     main_host().edit_disk(disk => { _ = disk.files.swap_remove("s/searches.csv") })
     expect run_command("report s").stdout.contains("1 of 6\n  -10  warehouse\n{line}\n\n")
   })
-}
-
-// A listing's title is its id in capitals, unless `titles` gives another.
-fn write_listings(ids: [Str], titles: [(Text, Text)] = []) {
-  special = Map.of_pairs(titles)
-  rows = ids.map(id => "{id},\"{special.get(id) else id.upper_ascii()}\"\n")
-  write_file("s/listings.csv", "id,title\n{rows.join("")}")
-}
-
-fn write_ratings(given: [(Str, Str, Int)]) {
-  entries = given.map(((query, id, rating)) => {
-    "\{\"query\":\"{query}\",\"listing\":\"{id}\",\"rating\":{rating}}"
-  })
-
-  write_file("s/ratings.json", "\{\"ratings\":[{entries.join(",")}]}")
-}
-
-fn rows_of(query: Str, ids: [Str]) -> Text {
-  List.filled_by(ids.size, above => "{query},{above + 1},{ids[above]}\n").join("")
 }
 
 fn report_on_chef_and_nurse(title_of_b: Text) -> CommandResult {
@@ -737,13 +637,6 @@ test "a query with 0 searches has its loss, and one that only may be worse has n
     write_ratings([("chef", "a", 2), ("nurse", "a", 1)])
     expect report_on("chef,1,a\nnurse,1,a", "nurse,1,b").stdout.ends_with(ending)
   })
-}
-
-// Each search for "chef" costs the new version 3 points, and each for "nurse" gains it 3.
-fn write_split_study() {
-  write_listings(["a", "b"])
-  write_results("chef,1,a\nnurse,1,a", "chef,1,b\nnurse,1,b")
-  write_ratings([("chef", "a", 3), ("chef", "b", 0), ("nurse", "a", 0), ("nurse", "b", 3)])
 }
 
 test "a verdict that ignores misnamed counts says that it isn't weighted" with scenarios {
