@@ -36,6 +36,15 @@ pub fn traffic_of(counts: [(Text, Searches)]) -> Traffic {
   Traffic { by_query: Map.of_pairs(counts), in_file: counts.sum(count => count.1) }
 }
 
+// The text of a ratings.json, as another program would write it.
+pub fn ratings_file(given: Ratings) -> Text {
+  entries = given.map((pair, rating) => {
+    "\{\"query\":\"{pair.query}\",\"listing\":\"{pair.listing}\",\"rating\":{rating}}"
+  })
+
+  "\{\"ratings\":[{entries.join(",")}]}"
+}
+
 pub fn small_old() -> List<Hit> {
   ranked("chef", ["Clerk"]) + ranked("driver", ["Trucker", "Golfer"])
 }

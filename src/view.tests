@@ -1,11 +1,12 @@
 import random
 import system { FakeDisk }
+import ./app { Stage }
 import ./model { Model }
 import ./ranking { Hit }
 import ./ratings { Pair, Ratings }
 import ./samples {
   Job, Query, hits_of, random_hits, random_counts, random_ratings, random_study, random_traffic,
-  ranked, small_new, small_old, small_study, study_of, traffic_of, working_folder,
+  ranked, ratings_file, small_new, small_old, small_study, study_of, traffic_of, working_folder,
 }
 import ./saved
 import ./study { Study }
@@ -37,6 +38,10 @@ fn Desk.resume(take material: Study) -> Desk {
   }
 }
 
+fn set_disk(can_save: Bool) {
+  Fs.free_bytes = if can_save { 1_000_000 } else { 0 }
+}
+
 fn screen_after(keys: Str) -> Text {
   var desk = Desk.new(small_study())
   desk.press(keys).text()
@@ -62,17 +67,17 @@ test "u goes back a question" { expect screen_after("30u") == screen_after("3") 
 
 test "a failed save shows a warning, until the key works" {
   var desk = Desk.new(small_study())
-  Fs.free_bytes = 0
+  set_disk(can_save: false)
   refused = desk.press("3").text()
   expect refused.contains("Not saved") and refused.contains("Chef")
 
-  Fs.free_bytes = 100_000
+  set_disk(can_save: true)
   expect desk.press("3").text() == screen_after("3")
 }
 
 test "a failed save shows its warning in a short window" {
   var desk = Desk.new(small_study(), (80, 12))
-  Fs.free_bytes = 0
+  set_disk(can_save: false)
   expect desk.press("3").text().contains(each("Not saved", "Chef", "[3] Great", "q quit"))
 }
 
@@ -92,7 +97,7 @@ test "nothing crowds out the warning or the keys" (
   material = study_of(ranked(query, ["Clerk"]), ranked(query, ["Chef"]), description)
   var desk = Desk.new(material, (columns, rows))
   _ = desk.press(if is_settled { "30" } else { "3" })
-  Fs.free_bytes = 0
+  set_disk(can_save: false)
   screen = desk.press("u").text()
   expect screen.contains("Not saved, so press it again") and screen.contains("u undo  q quit")
 }
@@ -114,7 +119,7 @@ test "the warning about a failed undo doesn't follow the reviewer to another scr
   expected = screen_after("30{key}")
   var desk = Desk.new(small_study())
   _ = desk.press("30")
-  Fs.free_bytes = 0
+  set_disk(can_save: false)
   expect desk.press("u").text().contains("Not saved")
   expect desk.press(key).text() == expected
 }
@@ -143,9 +148,9 @@ test "without counts too, only a saved undo that opens the winner cancels k" {
   expected = screen_after("30k1")
   var desk = Desk.new(small_study())
   _ = desk.press("30k")
-  set_disk(false)
+  set_disk(can_save: false)
   expect desk.press("u").text().contains("Not saved")
-  set_disk(true)
+  set_disk(can_save: true)
   expect desk.press("1").text() == expected and expected.contains("Trucker")
 }
 
@@ -171,10 +176,6 @@ fn random_step(edit rng: random.Rng) -> Step {
   if rng.below(15) == 0 { return :restart }
   keys = "00112233uukkk\r\r4".chars.list()
   :press("{keys[rng.below(keys.size)]}", can_save: rng.below(6) > 0)
-}
-
-fn set_disk(can_save: Bool) {
-  Fs.free_bytes = if can_save { 1_000_000 } else { 0 }
 }
 
 fn Desk.perform(edit self, step: Step, material: Study) {
@@ -219,7 +220,7 @@ test "whatever others save meanwhile, a key erases none of their ratings" (seed:
   var desk = Desk.new(study_of(old_hits, new_hits))
   for _ in 0..20 {
     on_disk = edit_at_random(edit rng, expected.given)
-    write_ratings(on_disk)
+    Fs.files["ratings.json"] = ratings_file(on_disk).into_bytes()
     key = ["0", "1", "2", "3", "u", "k"][rng.below(6)]
     _ = desk.press(key)
 
@@ -252,17 +253,6 @@ fn edit_at_random(edit rng: random.Rng, given: Ratings) -> Ratings {
   edited
 }
 
-// Replaces the saved ratings, as another program would.
-fn write_ratings(given: Ratings) {
-  entries = given.map(
-    (
-      pair,
-      rating,
-    ) => "\{\"query\":\"{pair.query}\",\"listing\":\"{pair.listing}\",\"rating\":{rating}}"
-  )
-  Fs.files["ratings.json"] = "\{\"ratings\":[{entries.join(",")}]}".into_bytes()
-}
-
 test "rating on to the end leaves no query that may be worse" (seed: u64) {
   var rng = random.new(seed)
   var desk = Desk.new(random_study(edit rng, 6, 6))
@@ -283,19 +273,32 @@ test "a resumed sitting is blind too, whatever is pressed and whichever saves fa
 
   earlier = random_ratings(edit rng, 6, 8)
   steps = List.filled_by(40, _ => random_step(edit rng))
-  expect blind_screens(material, earlier, steps) == blind_screens(swapped_material, earlier, steps)
+  expect without_result(play(material, earlier, steps))
+    == without_result(play(swapped_material, earlier, steps))
 }
 
-// Returns the first screen and the one after each step, with none in place of the result.
-fn blind_screens(material: Study, earlier: Ratings, steps: [Step]) -> List<List<List<Run>>?> {
-  set_disk(true)
+data Seen { stage: Stage, screen: List<List<Run>> }
+
+// Starts from the earlier ratings, and returns the first screen and the one after each step.
+fn play(material: Study, earlier: Ratings, steps: [Step]) -> List<Seen> {
+  set_disk(can_save: true)
   saved.save(".", earlier)
   var desk = Desk.resume(material)
   ([Step.restart] + steps).map(step => {
     desk.perform(step, material)
-    frame = desk.press("")
-    if desk.sitting.stage is :revealed(_) { none } else { frame.runs() }
+    screen = desk.press("").runs()
+    Seen { stage: desk.sitting.stage, screen }
   })
+}
+
+// Returns the screens, with none in place of the result.
+fn without_result(played: [Seen]) -> List<List<List<Run>>?> {
+  played.map(seen => if seen.stage is :revealed(_) { none } else { seen.screen })
+}
+
+fn until_settled(played: [Seen]) -> List<List<List<Run>>> {
+  end = played.find_where(seen => seen.stage is :settled(_)) else played.size
+  played[..end].map(seen => seen.screen)
 }
 
 test "until one is settled, sittings that give different ratings show the same screens" (
@@ -308,8 +311,8 @@ test "until one is settled, sittings that give different ratings show the same s
   steps = List.filled_by(40, _ => random_step(edit rng))
   other_steps = steps.map(step => with_any_rating(edit rng, step))
 
-  one = screens_until_settled(material, earlier, steps)
-  other = screens_until_settled(material, other_earlier, other_steps)
+  one = until_settled(play(material, earlier, steps))
+  other = until_settled(play(material, other_earlier, other_steps))
   expect one.first_items(other.size) == other.first_items(one.size)
 }
 
@@ -319,23 +322,6 @@ fn with_any_rating(edit rng: random.Rng, step: Step) -> Step {
     :press("0" | "1" | "2" | "3", can_save) => :press("{rng.below(4)}", can_save)
     else => step
   }
-}
-
-fn screens_until_settled(
-  material: Study,
-  earlier: Ratings,
-  steps: [Step],
-) -> List<List<List<Run>>> {
-  set_disk(true)
-  saved.save(".", earlier)
-  var desk = Desk.resume(material), screens = List<List<List<Run>>>()
-  for step in [Step.restart] + steps {
-    desk.perform(step, material)
-    if desk.sitting.stage is :settled(_) { break }
-    screens.push(desk.press("").runs())
-  }
-
-  screens
 }
 
 // Multiplying every count changes neither the order nor the winner, so any count that a screen
@@ -351,8 +337,8 @@ test "no screen before the result shows a count of searches" (seed: u64) {
   }
 
   steps = List.filled_by(40, _ => random_step(edit rng))
-  expect blind_screens(study_of(old_hits, new_hits, traffic: traffic), Map(), steps)
-    == blind_screens(study_of(old_hits, new_hits, traffic: busier), Map(), steps)
+  expect without_result(play(study_of(old_hits, new_hits, traffic: traffic), Map(), steps))
+    == without_result(play(study_of(old_hits, new_hits, traffic: busier), Map(), steps))
 }
 
 // Two sittings whose versions have changed places.

@@ -5,6 +5,8 @@ import server/scenarios {
   CommandResult, HostProcess, becomes_true, run_command, start_command, write_file,
 }
 import ../main
+import ../ratings { Pair, Rating }
+import ../samples { ratings_file }
 
 // The questions are Chef for "chef" (+4), Clerk for "chef" (-4), and then the two for "driver"
 // (±3).
@@ -62,12 +64,9 @@ pub fn write_results(old_rows: Str, new_rows: Str) {
 
 pub fn write_searches(rows: Str) { write_file("s/searches.csv", "query,searches\n{rows}") }
 
-pub fn write_ratings(given: [(Str, Str, Int)]) {
-  entries = given.map(((query, id, rating)) => {
-    "\{\"query\":\"{query}\",\"listing\":\"{id}\",\"rating\":{rating}}"
-  })
-
-  write_file("s/ratings.json", "\{\"ratings\":[{entries.join(",")}]}")
+pub fn write_ratings(rows: [(Str, Str, Int)]) {
+  given = Map.of(rows, ((query, listing, rating)) => (Pair { query, listing }, Rating(rating)))
+  write_file("s/ratings.json", ratings_file(given))
 }
 
 // Each search for "chef" costs the new version 3 points, and each for "nurse" gains it 3.
