@@ -2,6 +2,7 @@
 import server/scenarios { CommandResult, run_command, write_file }
 import ./helpers {
   example_listings, example_old, press, report_on, screen, start_judging, with_example, with_tool,
+  write_listings, write_results, write_searches, write_two_listing_study,
 }
 
 fn with_heading(file: [u8], heading: Str) -> List<u8> {
@@ -26,6 +27,14 @@ fn play_example() -> List<Text> {
   shown + [run_command("report s").stdout]
 }
 
+// Checks the line that each command prints as it refuses the study.
+fn expect_refusals(from_report: Str, from_judge: Str) {
+  expect run_command("report s")
+    == CommandResult { exit_code: 1, stderr: "whichsearch: {from_report}\n" }
+  expect run_command("judge s")
+    == CommandResult { exit_code: 1, stderr: "whichsearch: {from_judge}\n" }
+}
+
 test "a bad or missing file is named" with scenarios {
   with_tool(() => {
     write_file("s/old.csv", "query,position,listing\n")
@@ -37,6 +46,45 @@ test "a bad or missing file is named" with scenarios {
     }
 
     expect run_command("").exit_code == 2
+  })
+}
+
+test "if every file is bad, they're refused one at a time, in order" with scenarios {
+  same_id = `listings.csv: two listings have the id "a"`
+  blind = "a results file has a mistake. Ask whoever exported it to run report."
+  no_row = `searches.csv: it has no row for the query "chef"`
+  not_json = "ratings.json: must be JSON, but has a syntax error at byte 0"
+  with_tool(() => {
+    write_listings(["a", "a", "b"])
+    write_results("", "")
+    write_searches("")
+    write_file("s/ratings.json", "oops")
+    expect_refusals(same_id, same_id)
+
+    write_listings(["a", "b"])
+    expect_refusals("old.csv: it has no results", blind)
+    write_results("chef,1,a", "")
+    expect_refusals("new.csv: it has no results", blind)
+    write_results("chef,1,a", "chef,1,b")
+    expect_refusals(no_row, no_row)
+    write_searches("chef,1\n")
+    expect_refusals(not_json, not_json)
+  })
+}
+
+test "a sitting keeps to the results that it read at its start" with scenarios {
+  with_tool(() => {
+    write_two_listing_study()
+    process = start_judging()
+    press(process, "3", "1 rated this sitting")
+    write_results("chef,1,b", "chef,1,a")
+    press(process, "0\r", "The old search did better.")
+    expect screen(process).contains("Final difference, new minus old: -3 ")
+
+    process.type_text("q")
+    expect process.wait_for_exit(1s) == 0
+    expect run_command("report s").stdout
+      .starts_with("The new search did better.\nFinal difference, new minus old: +3\n")
   })
 }
 

@@ -69,6 +69,12 @@ pub fn write_ratings(rows: [(Str, Str, Int)]) {
   write_file("s/ratings.json", ratings_file(given))
 }
 
+// For "chef", the old version finds only listing a, and the new one only b.
+pub fn write_two_listing_study() {
+  write_listings(["a", "b"])
+  write_results("chef,1,a", "chef,1,b")
+}
+
 // Each search for "chef" costs the new version 3 points, and each for "nurse" gains it 3.
 pub fn write_split_study() {
   write_listings(["a", "b"])

@@ -7,7 +7,7 @@ import server/scenarios {
 }
 import ./helpers {
   answer, press, screen, start_judging, team_files, with_tool, write_listings, write_ratings,
-  write_results,
+  write_results, write_two_listing_study,
 }
 
 const not_weighted = "Not weighted by searches: there's no searches.csv"
@@ -52,6 +52,20 @@ test "a sitting carries on after a kill, and leaves its result on the terminal" 
     second.type_text("\rq")
     expect second.wait_for_exit(1s) == 0
     expect screen(second).starts_with("The new search did better.")
+  })
+}
+
+test "a rating follows the listing's id, whatever its title becomes" with scenarios {
+  with_tool(() => {
+    write_two_listing_study()
+    first = start_judging()
+    first.type_text("30q")
+    expect first.wait_for_exit(1s) == 0
+
+    write_listings(["a", "b"], [("a", "Reptile Keeper")])
+    press(start_judging(), "", "It's settled.")
+    expect run_command("report s").stdout
+      .contains("Biggest loss: -3 on Reptile Keeper (a), rated 3, old position 1, not in new\n")
   })
 }
 
@@ -113,6 +127,21 @@ test "a key doesn't erase the ratings that were restored during the sitting" wit
   })
 }
 
+test "ratings that are removed during a sitting are put back at the next key" with scenarios {
+  with_tool(() => {
+    write_two_listing_study()
+    process = start_judging()
+    press(process, "3", "1 rated this sitting")
+    scenarios.remove_file("s/ratings.json")
+    press(process, "0", "It's settled.")
+    expect screen(process).contains("2 rated this sitting")
+    expect not screen(process).contains("Not saved")
+    expect read_file("s/ratings.json")?.words().list().join("")
+      == `{"ratings":[`
+        + `{"query":"chef","listing":"a","rating":3},{"query":"chef","listing":"b","rating":0}]}`
+  })
+}
+
 test "during a sitting, a second reviewer is turned away but a report works" with scenarios {
   with_tool(() => {
     first = start_judging()
@@ -151,8 +180,7 @@ test "a sitting saves nothing while another study has its folder's name" with sc
     two_ratings = read_file("s/ratings.json")
 
     move_folder("s", "aside")
-    write_listings(["a", "b"])
-    write_results("chef,1,a", "chef,1,b")
+    write_two_listing_study()
     for key in ["2", "u"] {
       process.type_text(key)
       scenarios.wait(1s)

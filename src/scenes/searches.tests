@@ -5,8 +5,8 @@ import server/scenarios {
 }
 import ./helpers {
   answer, example_listings, example_new, example_old, example_searches, press, report_on, rows_of,
-  screen, see_result, start_judging, with_example, with_tool, write_listings, write_results,
-  write_searches, write_split_study,
+  screen, see_result, start_judging, with_example, with_tool, write_listings, write_ratings,
+  write_results, write_searches, write_split_study,
 }
 
 // For each query, the old version finds only listing a, and the new one only b.
@@ -198,6 +198,26 @@ test "a query with no searches waits for k, and is reported if it's worse" with 
   })
 }
 
+test "a query with no searches still deepens the weights, which can reverse the winner"
+    with scenarios {
+  (nurse_ids, headline, difference, worse) = each(
+    (["a", "b"][..], "The old search did better.", "-2,000", 1),
+    (["a", "b", "c", "d"][..], "The new search did better.", "+2,000", 0),
+  )
+  with_tool(() => {
+    write_listings(["a", "b", "c", "d"])
+    write_searches("chef,1000\nnurse,0\n")
+    write_ratings([("chef", "a", 3), ("chef", "b", 0), ("chef", "c", 2), ("chef", "d", 2)])
+    stdout = report_on(
+      rows_of("chef", ["a", "b"]) + rows_of("nurse", nurse_ids),
+      rows_of("chef", ["c", "d"]) + rows_of("nurse", nurse_ids),
+    ).stdout
+    expect stdout.starts_with("{headline}\nFinal difference, new minus old: {difference}\n")
+    expect stdout.contains("Queries that got worse: {worse} of 2\n")
+      and not stdout.contains("Check")
+  })
+}
+
 test "new counts reuse the ratings, and can open the winner again" with scenarios {
   with_three_queries(() => {
     process = settle_on_nurse()
@@ -280,6 +300,22 @@ test "a row whose query is in the results brings no warning" with scenarios {
     write_searches("nurse,900\nchef,10\nChef,5000\n")
     apart = report_on("chef,1,a\nnurse,1,a\nChef,1,a", "chef,1,b\nnurse,1,b\nChef,1,b").stdout
     expect apart.contains("5,910 of the 5,910") and not apart.contains("Check")
+  })
+}
+
+test "a count that has a decimal point, or spills into a spare column, brings no warning"
+    with scenarios {
+  searches =
+    each("query,searches\nnurse,900\nchef,5.0\n", "query,searches,note\nnurse,900,\nchef,5,000\n")
+  with_tool(() => {
+    write_split_study()
+    write_file("s/searches.csv", searches)
+    expect run_command("report s").stdout.lines()[1..5] == [
+      "Final difference, new minus old: +2,685",
+      "Weighted by searches: 905 of the 905 in searches.csv",
+      "Pairs rated: 4 of 4",
+      "",
+    ]
   })
 }
 
