@@ -8,10 +8,11 @@ import screen_io { ScreenIo }
 import terminal
 import extra/term_ui as ui
 import ./app { App }
+import ./bad_file { BadFile }
 import ./folders { LockedFolder }
 import ./report
 import ./saved
-import ./study { BadFile, BadResults }
+import ./study { BadResults }
 import ./view
 
 // Finds out which of two job searches did better. FOLDER holds listings.csv, old.csv, new.csv and

@@ -1,8 +1,8 @@
 // Keeps the ratings in ratings.json, beside the team's files.
 import io
 import json { Json }
+import ./bad_file { BadFile }
 import ./ratings { Pair, Rating, Ratings }
-import ./study { BadFile }
 
 const file_name = "ratings.json"
 

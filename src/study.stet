@@ -1,16 +1,15 @@
 // Reads the team's files: listings.csv, old.csv, new.csv and any searches.csv.
 import csv
 import io
-import system { unquoted_line }
 import unicode
+import ./bad_file { BadFile }
 import ./comparison { compare }
 import ./coverage { Coverage, queries_in }
+import ./input/csv_file { Filled, each_row, read_rows }
 import ./ranking { Hit, Position, depth, max_score, score_fits, top_score }
 import ./ratings { Pair }
 import ./score { Stake, has_each_pair_once }
 import ./traffic { Searches, Traffic }
-
-pub type Filled = Text where not unicode.trim(it).is_empty(), "can't be blank"
 
 // Any other column is ignored, since it could name the version that indexed the listing.
 pub data Listing {
@@ -74,34 +73,21 @@ pub fn Study.new(
   }
 }
 
-// A mistake in a file, in words for the person who has to mend it.
-type Mistake { reason: Text }
-
-pub data BadFile { name: Text, reason: Text }
-
-pub fn BadFile.message(self) -> LogLine { "{unquoted_line(@name)}: {unquoted_line(@reason)}" }
-
 // A mistake in old.csv or new.csv.
 pub type BadResults { cause: LogLine }
 
 // This may say which version has a listing, so it isn't for the reviewer.
 pub fn BadResults.details(self) -> LogLine { @cause }
 
-// This trims only ASCII spaces, so the cells that get compared are trimmed again.
-const cell_options = csv.RecordOptions {
-  allow_missing: ["company", "location", "pay", "description"],
-  trim_cells: true,
-}
-
 pub fn load(folder: Path) -> Study {
-  listings = read_file(folder, "listings.csv", parse_listings)
+  listings = load_listings(folder)
   old_hits = load_results(folder, "old.csv", listings)
   new_hits = load_results(folder, "new.csv", listings)
   Study.new(listings, old_hits, new_hits, load_traffic(folder, old_hits, new_hits))
 }
 
 fn load_results(folder: Path, name: Str, listings: Listings) -> List<Hit> {
-  read_file(folder, name, text => parse_results(text, listings)) catch e {
+  read_results(folder, name, listings) catch e {
     match e {
       BadFile(bad) => fail BadResults { cause: bad.message() }
       io.Error(error) if error.reason is :not_utf8 => fail BadResults { cause: "{error}" }
@@ -113,76 +99,19 @@ fn load_results(folder: Path, name: Str, listings: Listings) -> List<Hit> {
 fn load_traffic(folder: Path, old_hits: [Hit], new_hits: [Hit]) -> Traffic? {
   // A broken link fails to read as a missing file does, but mustn't pass for one.
   if not io.exists("{folder}/searches.csv") { return none }
-  read_file(folder, "searches.csv", text => parse_searches(text, old_hits, new_hits))
+  read_searches(folder, old_hits, new_hits)
 }
 
-fn read_file<T: Owned>(
-  folder: Path,
-  name: Str,
-  parse: fn(Str) -> T fails Mistake | csv.ParseError | csv.RecordError,
-) -> T {
-  text = io.read_text("{folder}/{name}")
-  parse(text) catch e {
-    reason: Text = match e {
-      Mistake(mistake) => mistake.reason
-      csv.ParseError(error) => "{error}"
-      csv.RecordError(error) => "{error}"
-    }
-
-    fail BadFile { name, reason }
-  }
-}
-
-fn parse_rows<T: csv.Csv + Owned>(text: Str) -> List<T> {
-  var reader = row_reader<T>(text), rows = List<T>()
-  while next_row<T>(edit reader) is some(row) { rows.push(row) }
-  rows
-}
-
-// Finds T's columns whatever capitals and spaces their headings have. Other headings are left as
-// they are, so "notes" and "Notes" don't clash.
-fn row_reader<T: csv.Csv + Owned>(text: Str) -> csv.Reader {
-  columns = csv.column_names<T>()
-  var top = csv.reader(text, ',')
-  _ = top.next()
-  for column in columns {
-    if top.row.count(heading => plain_heading(heading) == column) > 1 {
-      fail Mistake { reason: "two columns are headed \"{column}\"" }
-    }
-  }
-
-  var reader = csv.named_reader(text, ',')
-  reader.rename_columns(heading => {
-    if columns.has(plain_heading(heading)) { plain_heading(heading) } else { heading }
-  })
-
-  // This refuses a missing column even if there are no rows, and gives the headings' own line.
-  var headings = "\n".repeat(top.line - 1)
-  csv.add_exact_row(edit headings, reader.names, ',')
-  _ = csv.decode<T>(headings, ',', cell_options)
-  reader
-}
-
-fn next_row<T: csv.Csv + Owned>(edit reader: csv.Reader) -> T? {
-  while reader.next() {
-    // A spreadsheet saves a blank row as commas.
-    if reader.row.any(cell => not cell.is_empty()) { return reader.decode<T>(cell_options) }
-  }
-
-  none
-}
-
-fn plain_heading(heading: Str) -> Text { unicode.trim(heading).lower_ascii() }
-
-fn parse_listings(text: Str) -> Listings {
+fn load_listings(folder: Path) -> Listings {
   claim if succeeds { is_filed_by_id(result) }
 
+  name = "listings.csv"
   var listings = Listings()
-  for row in parse_rows<Listing>(text) {
+  for row in read_rows<Listing>(folder, name) {
     // allow(slow-guard): it looks only at the two ends of one id.
     listing = Listing { ..row, id: unicode.trim(row.id) }
     if listings.has(listing.id) {
-      fail Mistake { reason: "two listings have the id \"{listing.id}\"" }
+      fail BadFile { name, reason: "two listings have the id \"{listing.id}\"" }
     }
 
     listings[listing.id] = listing
@@ -193,22 +122,22 @@ fn parse_listings(text: Str) -> Listings {
 
 // A broken export would hand the other version the win, so anything that isn't a whole ranking is
 // refused.
-fn parse_results(text: Str, listings: Listings) -> List<Hit> {
+fn read_results(folder: Path, name: Str, listings: Listings) -> List<Hit> {
   claim if succeeds { has_listing_of_each(listings, result) }
 
-  hits = parse_rows<ResultRow>(text).map(row => Hit {
+  hits = read_rows<ResultRow>(folder, name).map(row => Hit {
     pair: Pair { query: unicode.trim(row.query), listing: unicode.trim(row.listing) },
     position: row.position,
   })
 
-  if hits.is_empty() { fail Mistake { reason: "it has no results" } }
+  if hits.is_empty() { fail BadFile { name, reason: "it has no results" } }
   if hits.first_where(hit => not listings.has(hit.pair.listing)) is some(unknown) {
-    fail Mistake { reason: "the listing \"{unknown.pair.listing}\" isn't in listings.csv" }
+    fail BadFile { name, reason: "the listing \"{unknown.pair.listing}\" isn't in listings.csv" }
   }
 
   for query, found in hits.group_by(hit => hit.pair.query) {
     if ranking_flaw(found) is some(flaw) {
-      fail Mistake { reason: "the query \"{query}\" has {flaw}" }
+      fail BadFile { name, reason: "the query \"{query}\" has {flaw}" }
     }
   }
 
@@ -229,39 +158,42 @@ fn ranking_flaw(hits: [Hit]) -> Text? {
 }
 
 // No message names a version, since the reviewer may see it.
-fn parse_searches(text: Str, old_hits: [Hit], new_hits: [Hit]) -> Traffic {
+fn read_searches(folder: Path, old_hits: [Hit], new_hits: [Hit]) -> Traffic {
   spec bottom = max(depth(old_hits), depth(new_hits))
   claim if succeeds {
     top_score(old_hits, bottom, result) <= max_score
       and top_score(new_hits, bottom, result) <= max_score
   }
 
+  name = "searches.csv"
   wanted = queries_in(old_hits).union(queries_in(new_hits))
   loosely_wanted = Set.of(wanted.map(query => loose_spelling(query)))
   var traffic = Traffic { by_query: Map<Text, Searches>(), in_file: 0 }
-  var reader = row_reader<SearchRow>(text)
-  while next_row<SearchRow>(edit reader) is some(row) {
+  each_row<SearchRow>(folder, name, (take row, line) => {
     query = unicode.trim(row.query)
     if wanted.has(query) {
       traffic.by_query.get_or_insert(query, 0) += row.searches
     } else if loosely_wanted.has(loose_spelling(query)) or has_line_break(query) {
-      traffic.doubtful_lines.push(reader.line)
+      traffic.doubtful_lines.push(line)
     }
 
     traffic.in_file += row.searches
-  }
+  })
 
   if wanted.keys().filter(query => not traffic.by_query.has(query)).min() is some(query) {
-    fail Mistake { reason: "it has no row for the query \"{query}\"" }
+    fail BadFile { name, reason: "it has no row for the query \"{query}\"" }
   }
 
   if traffic.in_results() == 0 {
-    fail Mistake { reason: "the queries in the results files all have 0 searches" }
+    fail BadFile { name, reason: "the queries in the results files all have 0 searches" }
   }
 
   deepest = max(depth(old_hits), depth(new_hits))
   if not score_fits(old_hits, deepest, traffic) or not score_fits(new_hits, deepest, traffic) {
-    fail Mistake { reason: "with these counts, a score could be over {max_score.with_commas()}" }
+    fail BadFile {
+      name,
+      reason: "with these counts, a score could be over {max_score.with_commas()}",
+    }
   }
 
   traffic

@@ -3,10 +3,11 @@ import io
 import extra/term_ui as ui
 import extra/tui { Run, Style }
 import ./app { App, Outdated, Question, Replaced }
+import ./bad_file { BadFile }
 import ./folders { LockedFolder }
 import ./ratings { Rating }
 import ./saved
-import ./study { BadFile, Listing }
+import ./study { Listing }
 
 table Answer | key: Char | rating: Rating | title: Str {
   no_fit     | '0'       | 0              | "No fit"
