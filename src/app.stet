@@ -3,13 +3,14 @@
 part blindness
 
 import ./folders { LockedFolder }
+import ./input/listings { Listing, Listings, is_filed_by_id }
 import ./queries
 import ./questions { is_next, is_worth_asking }
 import ./ratings { Pair, Rating, Ratings, can_become, with_rating, without_rating }
 import ./report
 import ./saved
 import ./score { Scale, Stake, is_open }
-import ./study { Listing, Listings, Study, is_filed_by_id }
+import ./study { Study }
 
 // What the reviewer wants settled. The winner comes first in either case.
 type Goal = winner | every_query

@@ -2,6 +2,7 @@
 // alike, stay alike whatever the reviewer does, and give the screen the same things to draw.
 part of app
 
+import ./input/results { has_listing_of_each }
 import ./mirror {
   are_mirrored, bounds_are_mirrored, same_count, same_question, same_undecided, swapping_mirrors,
 }
@@ -31,7 +32,7 @@ pub proof fn start_as_twins(
   given: Ratings,
 ) {
   require is_filed_by_id(listings)
-  require study.has_listing_of_each(listings, first), study.has_listing_of_each(listings, second)
+  require has_listing_of_each(listings, first), has_listing_of_each(listings, second)
 
   claim are_twins(
     App.new(folder, Study.new(listings, first, second, traffic), given),

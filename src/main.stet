@@ -10,9 +10,10 @@ import extra/term_ui as ui
 import ./app { App }
 import ./bad_file { BadFile }
 import ./folders { LockedFolder }
+import ./input/results { BadResults }
 import ./report
 import ./saved
-import ./study { BadResults }
+import ./study
 import ./view
 
 // Finds out which of two job searches did better. FOLDER holds listings.csv, old.csv, new.csv and

@@ -1,13 +1,14 @@
 // The result in words. This names the versions, so it's never shown beside a question.
 import unicode
 import ./coverage { Coverage }
+import ./input/listings { Listings }
 import ./losses { Loss }
 import ./queries { Finding }
 import ./questions
 import ./ranking { Position }
 import ./ratings { Ratings }
 import ./score { Bounds, Stake, Verdict }
-import ./study { Listings, Study }
+import ./study { Study }
 import ./traffic { Traffic, searches_of }
 
 table headline(verdict: Verdict) -> Str {

@@ -2,9 +2,10 @@
 import io
 import random
 import ./folders { LockedFolder }
+import ./input/listings { Listing, Listings }
 import ./ranking { Hit }
 import ./ratings { Pair, Ratings }
-import ./study { Listing, Listings, Study }
+import ./study { Study }
 import ./traffic { Searches, Traffic }
 
 // Nothing removes this folder, so its lock needn't be kept.

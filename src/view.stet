@@ -5,9 +5,9 @@ import extra/tui { Run, Style }
 import ./app { App, Outdated, Question, Replaced }
 import ./bad_file { BadFile }
 import ./folders { LockedFolder }
+import ./input/listings { Listing }
 import ./ratings { Rating }
 import ./saved
-import ./study { Listing }
 
 table Answer | key: Char | rating: Rating | title: Str {
   no_fit     | '0'       | 0              | "No fit"
