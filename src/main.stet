@@ -7,12 +7,12 @@ import io
 import screen_io { ScreenIo }
 import terminal
 import extra/term_ui as ui
-import ./app { App }
 import ./bad_file { BadFile }
 import ./folders { LockedFolder }
 import ./input/results { BadResults }
 import ./report
 import ./saved
+import ./sitting { Sitting }
 import ./study
 import ./view
 
@@ -28,7 +28,7 @@ Options is cli.Cli { command as "COMMAND" }
 
 // Only a sitting writes anything, and only the ratings.
 claim never uses files except [files.read, io.lock, saved.save]
-claim never uses saved.save except [App.commit]
+claim never uses saved.save except [Sitting.commit]
 
 // Only the report command may say which version has a listing.
 claim never uses report.full except [print_report]
@@ -37,7 +37,7 @@ claim never uses BadResults.details except [print_report]
 // How long the program has to finish after a signal such as SIGTERM.
 const time_to_stop = 5s
 
-fn run_on_screen(edit sitting: App) -> ui.Ending {
+fn run_on_screen(edit sitting: Sitting) -> ui.Ending {
   var warning = Text()
   (ending, received) = terminal.full_screen(time_to_stop, screen => with ScreenIo = screen.io() {
     // `ui.run` would copy the whole study at each key, and after a panic could forget a saved
@@ -57,13 +57,15 @@ fn judge(folder: Path) -> u8 {
   claim before saved.load(_) { io.lock returned _ }
 
   // A sitting starts from all the ratings that were saved, so its first save drops none of them.
-  claim before App.new(_, _, given) { last saved.load returned loaded and identical(loaded, given) }
+  claim before Sitting.new(_, _, given) {
+    last saved.load returned loaded and identical(loaded, given)
+  }
 
   lock = io.lock("{folder}/", 0s) catch io.Error { reason: :busy, .. } {
     return io.report(1, "whichsearch: someone is already judging in that folder")
   }
 
-  var sitting = App.new(LockedFolder.new(folder, lock), study.load(folder), saved.load(folder))
+  var sitting = Sitting.new(LockedFolder.new(folder, lock), study.load(folder), saved.load(folder))
   ending = run_on_screen(edit sitting) catch e {
     return io.report(1, "whichsearch: can't use the terminal: {e}")
   }
@@ -76,11 +78,11 @@ fn judge(folder: Path) -> u8 {
 }
 
 fn print_report(folder: Path) -> u8 {
-  material = study.load(folder) catch BadResults(bad) {
+  study = study.load(folder) catch BadResults(bad) {
     return io.report(1, "whichsearch: {bad.details()}")
   }
 
-  io.write_stdout(report.full(material, saved.load(folder)))
+  io.write_stdout(report.full(study, saved.load(folder)))
   0
 }
 

@@ -19,13 +19,13 @@ table headline(verdict: Verdict) -> Str {
 }
 
 // This says which version has a listing, so it isn't for the reviewer.
-pub fn full(material: Study, so_far: Ratings) -> Text {
-  write(material.listings, material.stakes, material.coverage, material.traffic, so_far)
+pub fn full(study: Study, so_far: Ratings) -> Text {
+  write(study.listings, study.stakes, study.coverage, study.traffic, so_far)
 }
 
 // This names no listing, since a later sitting may ask about any of them for another query.
-pub fn for_reviewer(material: Study, so_far: Ratings) -> Text {
-  write(none, material.stakes, material.coverage, material.traffic, so_far)
+pub fn for_reviewer(study: Study, so_far: Ratings) -> Text {
+  write(none, study.stakes, study.coverage, study.traffic, so_far)
 }
 
 // Without `listings`, the biggest losses are left out.

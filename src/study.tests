@@ -45,8 +45,8 @@ pub fn write_columns(name: Str, columns: [List<Text>]) {
 
 test "no kind of space around a query or an id makes it another one" {
   space = each("\u{a0}", "\u{3000}", "\u{202f}", "\r\n", " \u{a0} ")
-  material = load_with("\"chef{space}\",1,\"{space}a\"", "id,title\n\"a{space}\",Chef")
-  expect material.stakes == [
+  study = load_with("\"chef{space}\",1,\"{space}a\"", "id,title\n\"a{space}\",Chef")
+  expect study.stakes == [
     Stake {
       pair: Pair { query: "chef", listing: "a" },
       swing: 0,

@@ -2,12 +2,12 @@
 import io
 import extra/term_ui as ui
 import extra/tui { Run, Style }
-import ./app { App, Outdated, Question, Replaced }
 import ./bad_file { BadFile }
 import ./folders { LockedFolder }
 import ./input/listings { Listing }
 import ./ratings { Rating }
 import ./saved
+import ./sitting { Outdated, Question, Replaced, Sitting }
 
 table Answer | key: Char | rating: Rating | title: Str {
   no_fit     | '0'       | 0              | "No fit"
@@ -21,7 +21,7 @@ const faint = Style { dim: true }
 const accent = Style { color: :cyan, bold: true }
 
 // `warning` says why the last change wasn't saved. It's empty once the sitting has moved on.
-pub fn show(edit sitting: App, edit warning: Text) {
+pub fn show(edit sitting: Sitting, edit warning: Text) {
   // The screen can't get around the sitting by reading the results for itself.
   claim never uses files except [saved.load, saved.save, LockedFolder.is_replaced]
 
@@ -29,21 +29,23 @@ pub fn show(edit sitting: App, edit warning: Text) {
   claim warning == old warning or warning.is_empty() or attempt returned warning
 
   // A rating is the digit that was pressed, and each other action needs its own key.
-  claim before App.rate(_, rating) {
+  claim before Sitting.rate(_, rating) {
     last ui.is_pressed(key: key) returned true
       and key is :char(digit)
       and Int(digit) == Int('0') + rating
   }
 
-  claim before App.undo(_) {
+  claim before Sitting.undo(_) {
     last ui.is_pressed(key: key) returned true and key is :char('u')
   }
 
-  claim before App.keep_rating(_) {
+  claim before Sitting.keep_rating(_) {
     last ui.is_pressed(key: key) returned true and key is :char('k')
   }
 
-  claim before App.show_result(_) { last ui.is_pressed(key: key) returned true and key is :enter }
+  claim before Sitting.show_result(_) {
+    last ui.is_pressed(key: key) returned true and key is :enter
+  }
 
   ui.column(padding: (1, 0), () => {
     ui.row(gap: 2, () => {
@@ -64,7 +66,7 @@ pub fn show(edit sitting: App, edit warning: Text) {
   })
 }
 
-fn handle_keys(edit sitting: App, edit warning: Text) {
+fn handle_keys(edit sitting: Sitting, edit warning: Text) {
   if sitting.stage is :asking(_) {
     for answer in Answer.all {
       if ui.is_pressed(:char(answer.key)) { warning = attempt(() => sitting.rate(answer.rating)) }

@@ -1,6 +1,5 @@
 import random
 import system { FakeDisk }
-import ./app { Stage }
 import ./model { Model }
 import ./ranking { Hit }
 import ./ratings { Pair, Ratings }
@@ -9,18 +8,19 @@ import ./samples {
   ranked, ratings_file, small_new, small_old, small_study, study_of, traffic_of, working_folder,
 }
 import ./saved
+import ./sitting { Stage }
 import ./study { Study }
 import ./traffic { Searches, Traffic }
 
 with Fs, Disk, FileInfo, FileControl = FakeDisk.new()
 
 // A sitting on a screen with no terminal.
-type Desk { sitting: App, session: ui.Session, warning: Text = "" }
+type Desk { sitting: Sitting, session: ui.Session, warning: Text = "" }
 
 // Starts a sitting with nothing saved.
-fn Desk.new(take material: Study, size: (Int, Int) = (80, 24)) -> Desk {
+fn Desk.new(take study: Study, size: (Int, Int) = (80, 24)) -> Desk {
   io.remove("ratings.json")
-  Desk { sitting: App.new(working_folder(), material, Map()), session: ui.Session.new(size) }
+  Desk { sitting: Sitting.new(working_folder(), study, Map()), session: ui.Session.new(size) }
 }
 
 fn Desk.press(edit self, keys: Str) -> tui.Frame {
@@ -31,9 +31,9 @@ fn Desk.press(edit self, keys: Str) -> tui.Frame {
 }
 
 // Starts a sitting from the saved ratings.
-fn Desk.resume(take material: Study) -> Desk {
+fn Desk.resume(take study: Study) -> Desk {
   Desk {
-    sitting: App.new(working_folder(), material, saved.load(".")),
+    sitting: Sitting.new(working_folder(), study, saved.load(".")),
     session: ui.Session.new((80, 24)),
   }
 }
@@ -94,8 +94,8 @@ test "nothing crowds out the warning or the keys" (
 ) {
   query = "chef ".repeat(query_words)
   description = "More. ".repeat(description_words)
-  material = study_of(ranked(query, ["Clerk"]), ranked(query, ["Chef"]), description)
-  var desk = Desk.new(material, (columns, rows))
+  study = study_of(ranked(query, ["Clerk"]), ranked(query, ["Chef"]), description)
+  var desk = Desk.new(study, (columns, rows))
   _ = desk.press(if is_settled { "30" } else { "3" })
   set_disk(can_save: false)
   screen = desk.press("u").text()
@@ -125,8 +125,8 @@ test "the warning about a failed undo doesn't follow the reviewer to another scr
 }
 
 test "a long description scrolls on a small screen, and the next starts at its top" {
-  material = small_study(description: "{"More.\r\n".repeat(40)}The end.")
-  var desk = Desk.new(material, (40, 20))
+  study = small_study(description: "{"More.\r\n".repeat(40)}The end.")
+  var desk = Desk.new(study, (40, 20))
   first = desk.press("").text()
   expect first.contains("Great") and not first.contains("The end.") and not first.contains("More.?")
   expect desk.press("\x1b[F").text().contains("The end.")
@@ -178,13 +178,13 @@ fn random_step(edit rng: random.Rng) -> Step {
   :press("{keys[rng.below(keys.size)]}", can_save: rng.below(6) > 0)
 }
 
-fn Desk.perform(edit self, step: Step, material: Study) {
+fn Desk.perform(edit self, step: Step, study: Study) {
   match step {
     :press(key, can_save) => {
       set_disk(can_save)
       _ = @press(key)
     }
-    :restart => self = Desk.resume(material)
+    :restart => self = Desk.resume(study)
   }
 }
 
@@ -195,11 +195,11 @@ test "whatever is pressed, the screen and the saved ratings agree with the model
   traffic = random_traffic(edit rng, old_hits + new_hits)
   var expected = Model { old_hits, new_hits, given: random_ratings(edit rng, 2, 3), traffic }
   saved.save(".", expected.given)
-  material = study_of(old_hits, new_hits, traffic: traffic)
-  var desk = Desk.resume(material)
+  study = study_of(old_hits, new_hits, traffic: traffic)
+  var desk = Desk.resume(study)
   for _ in 0..30 {
     step = random_step(edit rng)
-    desk.perform(step, material)
+    desk.perform(step, study)
     match step {
       :press(key, can_save) => expected.press(key, can_save)
       :restart => expected = Model { old_hits, new_hits, given: expected.given, traffic }
@@ -266,26 +266,26 @@ test "a resumed sitting is blind too, whatever is pressed and whichever saves fa
   var rng = random.new(seed)
   var first = random_hits(edit rng, 6, 8), second = random_hits(edit rng, 6, 8)
   traffic = random_traffic(edit rng, first + second)
-  material = study_of(first, second, traffic: traffic)
+  study = study_of(first, second, traffic: traffic)
   rng.shuffle(edit first)
   rng.shuffle(edit second)
-  swapped_material = study_of(second, first, traffic: traffic)
+  swapped_study = study_of(second, first, traffic: traffic)
 
   earlier = random_ratings(edit rng, 6, 8)
   steps = List.filled_by(40, _ => random_step(edit rng))
-  expect without_result(play(material, earlier, steps))
-    == without_result(play(swapped_material, earlier, steps))
+  expect without_result(play(study, earlier, steps))
+    == without_result(play(swapped_study, earlier, steps))
 }
 
 data Seen { stage: Stage, screen: List<List<Run>> }
 
 // Starts from the earlier ratings, and returns the first screen and the one after each step.
-fn play(material: Study, earlier: Ratings, steps: [Step]) -> List<Seen> {
+fn play(study: Study, earlier: Ratings, steps: [Step]) -> List<Seen> {
   set_disk(can_save: true)
   saved.save(".", earlier)
-  var desk = Desk.resume(material)
+  var desk = Desk.resume(study)
   ([Step.restart] + steps).map(step => {
-    desk.perform(step, material)
+    desk.perform(step, study)
     screen = desk.press("").runs()
     Seen { stage: desk.sitting.stage, screen }
   })
@@ -305,14 +305,14 @@ test "until one is settled, sittings that give different ratings show the same s
   seed: u64,
 ) {
   var rng = random.new(seed)
-  material = random_study(edit rng, 6, 8)
+  study = random_study(edit rng, 6, 8)
   earlier = random_ratings(edit rng, 2, 8)
   other_earlier: Ratings = Map.of(earlier.keys(), pair => (pair, Rating(rng.below(4))))
   steps = List.filled_by(40, _ => random_step(edit rng))
   other_steps = steps.map(step => with_any_rating(edit rng, step))
 
-  one = until_settled(play(material, earlier, steps))
-  other = until_settled(play(material, other_earlier, other_steps))
+  one = until_settled(play(study, earlier, steps))
+  other = until_settled(play(study, other_earlier, other_steps))
   expect one.first_items(other.size) == other.first_items(one.size)
 }
 
@@ -427,20 +427,20 @@ test "the result is the same if the listings trade places, along with their rati
   old_hits = random_hits(edit rng, 4, 6)
   new_hits = random_hits(edit rng, 4, 6)
   traffic = random_traffic(edit rng, old_hits + new_hits)
-  material = study_of(old_hits, new_hits, traffic: traffic)
-  var desk = Desk.new(material)
+  study = study_of(old_hits, new_hits, traffic: traffic)
+  var desk = Desk.new(study)
   while desk.sitting.stage is :asking(_) or rng.below(4) > 0 { _ = desk.press("k{rng.below(4)}") }
   given = saved.load(".")
 
-  var ids = material.listings.keys()
+  var ids = study.listings.keys()
   rng.shuffle(edit ids)
-  traded_material = study_of(
+  traded_study = study_of(
     old_hits.map(hit => Hit { ..hit, pair: with_next_listing(hit.pair, ids) }),
     new_hits.map(hit => Hit { ..hit, pair: with_next_listing(hit.pair, ids) }),
     traffic: traffic,
   )
   traded_given: Ratings = Map.of(given.keys(), pair => (with_next_listing(pair, ids), given[pair]))
-  expect result_of(material, given) == result_of(traded_material, traded_given)
+  expect result_of(study, given) == result_of(traded_study, traded_given)
 }
 
 fn with_next_listing(pair: Pair, ids: [Text]) -> Pair {
@@ -449,9 +449,9 @@ fn with_next_listing(pair: Pair, ids: [Text]) -> Pair {
 }
 
 // Returns what a settled sitting prints on quitting, and its screen after Enter.
-fn result_of(material: Study, given: Ratings) -> (Text, List<List<Run>>) {
+fn result_of(study: Study, given: Ratings) -> (Text, List<List<Run>>) {
   saved.save(".", given)
-  var desk = Desk.resume(material)
+  var desk = Desk.resume(study)
   frame = desk.press("\r")
   :revealed(text) = desk.sitting.stage else panic("the winner isn't settled")
   (text, frame.runs())

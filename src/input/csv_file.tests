@@ -47,9 +47,9 @@ test "every column is read, however its heading is spelled" (seed: u64) {
     write_columns(name, changed)
   }
 
-  material = load("s")
-  expect material.listings == usual.listings and material.stakes == usual.stakes
-  expect material.traffic == usual.traffic and usual.traffic?.in_file == 27
+  study = load("s")
+  expect study.listings == usual.listings and study.stakes == usual.stakes
+  expect study.traffic == usual.traffic and usual.traffic?.in_file == 27
 }
 
 test "any two headings for a column that's read are refused by name" (seed: u64) {

@@ -28,9 +28,9 @@ pub data Outdated {}
 // The folder's name now leads to a different folder.
 pub data Replaced {}
 
-pub type App {
+pub type Sitting {
   folder: LockedFolder,
-  material: Study,
+  study: Study,
   given: Ratings,
   goal: Goal = :winner,
   // Only this sitting's ratings can be undone, since an earlier one may have seen the result.
@@ -39,17 +39,17 @@ pub type App {
 }
   // Whatever has been rated or undone, the questions go on while the winner is open.
   claim @stage is :asking(_)
-    or score.bounds(@material.stakes, @given, :all_searches).verdict() is not :open
+    or score.bounds(@study.stakes, @given, :all_searches).verdict() is not :open
 
   // The screen is never out of date.
   claim match @stage {
-    :revealed(text) => text == report.for_reviewer(@material, @given)
-    else => is_due(@stage, @material, @given, @goal)
+    :revealed(text) => text == report.for_reviewer(@study, @given)
+    else => is_due(@stage, @study, @given, @goal)
   }
 
   // The reviewer keeps rating only while the winner is settled. Otherwise the count of the winner's
   // questions would leave out those that followed.
-  claim if @goal is :every_query { not is_open(@material.stakes, @given, :all_searches) }
+  claim if @goal is :every_query { not is_open(@study.stakes, @given, :all_searches) }
 
   // "At most" counts the question on the screen.
   claim if @stage is :asking(question) { question.most_left > 0 }
@@ -61,7 +61,7 @@ pub type App {
 
   // A sitting keeps to its study, and once the result has been seen, nothing changes.
   claim every method {
-    identical(@material, old @material) and identical(@folder, old @folder)
+    identical(@study, old @study) and identical(@folder, old @folder)
   }
   claim every method {
     if (old @stage) is :revealed(_) { identical(self, old self) }
@@ -79,23 +79,23 @@ spec fn agree_except(one: Ratings, other: Ratings, pair: Pair) -> Bool {
 }
 
 // A change that leaves the winner open cancels the wish to keep rating.
-spec fn goal_after(before: Goal, material: Study, changed: Ratings) -> Goal {
-  if is_open(material.stakes, changed, :all_searches) { :winner } else { before }
+spec fn goal_after(before: Goal, study: Study, changed: Ratings) -> Goal {
+  if is_open(study.stakes, changed, :all_searches) { :winner } else { before }
 }
 
 // Says that this is the stage to show until the result is revealed. The questions go on while the
 // winner is open, and then, if that's the goal, until no query is undecided.
-spec fn is_due(stage: Stage, material: Study, given: Ratings, goal: Goal) -> Bool {
-  stakes = material.stakes
+spec fn is_due(stage: Stage, study: Study, given: Ratings, goal: Goal) -> Bool {
+  stakes = study.stakes
   if is_open(stakes, given, :all_searches) {
     stage is :asking(question)
-      and asks_next(question, material.listings, stakes, given, :all_searches)
+      and asks_next(question, study.listings, stakes, given, :all_searches)
       and question.progress is :open_winner
   } else if goal is :every_query and not queries.are_all_decided(stakes, given) {
     stage is :asking(question)
       and asks_next(
         question,
-        material.listings,
+        study.listings,
         queries.open_stakes(stakes, given),
         given,
         :one_search,
@@ -121,35 +121,33 @@ spec fn asks_next(
     and question.most_left == stakes.count(stake => is_worth_asking(stake, given, scale))
 }
 
-pub fn App.new(take folder: LockedFolder, take material: Study, take given: Ratings) -> App {
-  claim identical(result.material, material) and identical(result.given, given)
+pub fn Sitting.new(take folder: LockedFolder, take study: Study, take given: Ratings) -> Sitting {
+  claim identical(result.study, study) and identical(result.given, given)
   claim result.goal is :winner and result.rated_now.is_empty() and result.stage is not :revealed(_)
 
-  stage = blind_stage(material, given, :winner)
-  App { folder, material, given, stage }
+  stage = blind_stage(study, given, :winner)
+  Sitting { folder, study, given, stage }
 }
 
-fn blind_stage(material: Study, given: Ratings, goal: Goal) -> Stage {
+fn blind_stage(study: Study, given: Ratings, goal: Goal) -> Stage {
   // The result is offered only when the winner is settled, and by default as soon as it is.
-  spec is_settled = score.bounds(material.stakes, given, :all_searches).is_settled()
+  spec is_settled = score.bounds(study.stakes, given, :all_searches).is_settled()
   claim if not is_settled { result is :asking(_) }
   claim if is_settled and goal is :winner { result is :settled(_) }
 
-  claim is_due(result, material, given, goal)
-  claim if result is :settled(open) {
-    (open == 0) == queries.are_all_decided(material.stakes, given)
+  claim is_due(result, study, given, goal)
+  claim if result is :settled(open) { (open == 0) == queries.are_all_decided(study.stakes, given) }
+
+  if not score.bounds(study.stakes, given, :all_searches).is_settled() {
+    return ask(study.listings, study.stakes, given, :all_searches, :open_winner)
   }
 
-  if not score.bounds(material.stakes, given, :all_searches).is_settled() {
-    return ask(material.listings, material.stakes, given, :all_searches, :open_winner)
-  }
-
-  open = queries.undecided(material.stakes, given)
+  open = queries.undecided(study.stakes, given)
   if goal is :winner or open.is_empty() { return :settled(open.size) }
-  open_stakes = material.stakes.filter(stake => open.has(stake.pair.query))
-  prove identical(open_stakes, queries.open_stakes(material.stakes, given))
-  proof queries.undecided_has_a_question(material.stakes, given)
-  ask(material.listings, open_stakes, given, :one_search, :open_queries(open.size))
+  open_stakes = study.stakes.filter(stake => open.has(stake.pair.query))
+  prove identical(open_stakes, queries.open_stakes(study.stakes, given))
+  proof queries.undecided_has_a_question(study.stakes, given)
+  ask(study.listings, open_stakes, given, :one_search, :open_queries(open.size))
 }
 
 fn ask(
@@ -178,21 +176,21 @@ fn ask(
 }
 
 // The pair on the screen doesn't count, since a save that failed may have left a rating for it.
-fn App.knows_all(self, on_disk: Ratings) -> Bool {
+fn Sitting.knows_all(self, on_disk: Ratings) -> Bool {
   on_disk.all((pair, rating) => {
     @given.get(pair) == some(rating) or (@stage is :asking(question) and question.pair == pair)
   })
 }
 
 // The only way that the ratings change.
-fn App.commit(edit self, take changed: Ratings, take rated_now: List<Pair>) {
+fn Sitting.commit(edit self, take changed: Ratings, take rated_now: List<Pair>) {
   proved require @stage is not :revealed(_)
   proved require every pair in rated_now { changed.has(pair) }
   proved require rated_now.all_distinct(pair => pair)
 
   claim if succeeds { identical(@given, changed) and @rated_now == rated_now }
   claim if succeeds { saved.save(folder: @folder.path, given: @given) returned _ }
-  claim if succeeds { @goal == goal_after(old @goal, @material, @given) }
+  claim if succeeds { @goal == goal_after(old @goal, @study, @given) }
   claim if fails { identical(self, old self) }
 
   // Each save follows a fresh check that the name still leads to this sitting's folder.
@@ -215,11 +213,11 @@ fn App.commit(edit self, take changed: Ratings, take rated_now: List<Pair>) {
   saved.save(@folder.path, changed)
   @given = changed
   @rated_now = rated_now
-  @stage = blind_stage(@material, @given, @goal)
+  @stage = blind_stage(@study, @given, @goal)
   if @stage is :asking(next) and next.progress is :open_winner { @goal = :winner }
 }
 
-pub fn App.rate(edit self, rating: Rating) {
+pub fn Sitting.rate(edit self, rating: Rating) {
   // The pair on the screen gets this rating, which is its first, and no other rating changes.
   claim if succeeds and (old @stage) is :asking(question) {
     identical(@given, with_rating(old @given, question.pair, rating))
@@ -247,15 +245,15 @@ pub fn App.rate(edit self, rating: Rating) {
 
   :asking(question) = @stage else return
   changed = with_rating(@given, question.pair, rating)
-  proof score.settled_stays_settled(@material.stakes, @given, changed, :all_searches)
-  proof questions.fewer_are_left(@material.stakes, @given, changed, question.pair, :all_searches)
-  proof queries.undecided_have_fewer_left(@material.stakes, @given, changed, question.pair)
+  proof score.settled_stays_settled(@study.stakes, @given, changed, :all_searches)
+  proof questions.fewer_are_left(@study.stakes, @given, changed, question.pair, :all_searches)
+  proof queries.undecided_have_fewer_left(@study.stakes, @given, changed, question.pair)
   @commit(changed, @rated_now + [question.pair])
 }
 
-pub fn App.can_undo(self) -> Bool { not @rated_now.is_empty() and @stage is not :revealed(_) }
+pub fn Sitting.can_undo(self) -> Bool { not @rated_now.is_empty() and @stage is not :revealed(_) }
 
-pub fn App.undo(edit self) {
+pub fn Sitting.undo(edit self) {
   spec is_allowed = old @rated_now.size > 0 and (old @stage) is not :revealed(_)
 
   // This sitting's latest rating is taken back, and no other rating changes.
@@ -264,7 +262,7 @@ pub fn App.undo(edit self) {
       and not @given.has(latest)
       and agree_except(@given, old @given, latest)
       and @rated_now + [latest] == old @rated_now
-      and @goal == goal_after(old @goal, @material, @given)
+      and @goal == goal_after(old @goal, @study, @given)
       and saved.save(folder: @folder.path, given: @given) returned _
   }
 
@@ -282,20 +280,20 @@ pub fn App.undo(edit self) {
   @commit(without_rating(@given, @rated_now[last]), @rated_now[..last])
 }
 
-pub fn App.keep_rating(edit self) {
-  claim identical(self, App { ..old self, goal: @goal, stage: @stage })
+pub fn Sitting.keep_rating(edit self) {
+  claim identical(self, Sitting { ..old self, goal: @goal, stage: @stage })
   claim @goal == if (old @stage) is :settled(_) { :every_query } else { old @goal }
 
   if @stage is not :settled(_) { return }
   @goal = :every_query
-  @stage = blind_stage(@material, @given, @goal)
+  @stage = blind_stage(@study, @given, @goal)
 }
 
 // There's no way back from here, because watching the result change would show which version a
 // rating helped.
-pub fn App.show_result(edit self) {
-  claim identical(self, App { ..old self, stage: @stage })
+pub fn Sitting.show_result(edit self) {
+  claim identical(self, Sitting { ..old self, stage: @stage })
   claim if (old @stage) is :settled(_) { @stage is :revealed(_) } else { @stage == old @stage }
 
-  if @stage is :settled(_) { @stage = :revealed(report.for_reviewer(@material, @given)) }
+  if @stage is :settled(_) { @stage = :revealed(report.for_reviewer(@study, @given)) }
 }

@@ -5,14 +5,14 @@ import ./samples { Job, Query, hits_of, ranked, small_study, study_of, working_f
 
 with Fs, Disk, FileInfo, FileControl = FakeDisk.new()
 
-fn after_rating(answers: [Rating]) -> App {
+fn after_rating(answers: [Rating]) -> Sitting {
   io.remove("ratings.json")
-  var app = App.new(working_folder(), small_study(), Ratings())
-  for answer in answers { app.rate(answer) }
-  app
+  var sitting = Sitting.new(working_folder(), small_study(), Ratings())
+  for answer in answers { sitting.rate(answer) }
+  sitting
 }
 
-fn App.asks_about(self, title: Str) -> Bool {
+fn Sitting.asks_about(self, title: Str) -> Bool {
   @stage is :asking(asked) and asked.listing.title == title
 }
 
@@ -24,53 +24,55 @@ test "the questions stop as soon as the winner is settled" {
 
 test "identical rankings need no questions" {
   hits = ranked("chef", ["Chef", "Clerk"])
-  expect App.new(working_folder(), study_of(hits, hits), Ratings()).stage is :settled(_)
+  expect Sitting.new(working_folder(), study_of(hits, hits), Ratings()).stage is :settled(_)
 }
 
 test "undo asks again, even after the rating that settled it" {
-  var app = after_rating([3, 0])
-  app.undo()
-  expect app.asks_about("Clerk") and saved.load(".").values() == [3]
-  app.undo()
-  app.undo()
-  expect app.asks_about("Chef") and saved.load(".").is_empty()
+  var sitting = after_rating([3, 0])
+  sitting.undo()
+  expect sitting.asks_about("Clerk") and saved.load(".").values() == [3]
+  sitting.undo()
+  sitting.undo()
+  expect sitting.asks_about("Chef") and saved.load(".").is_empty()
 }
 
 test "an earlier sitting's ratings are kept, even for a pair that's no longer found" {
   gone = Pair { query: "pilot", listing: "Pilot" }
-  var app = App.new(working_folder(), small_study(), Map.of_pairs([(gone, 2)]))
-  app.undo()
-  app.rate(1)
+  var sitting = Sitting.new(working_folder(), small_study(), Map.of_pairs([(gone, 2)]))
+  sitting.undo()
+  sitting.rate(1)
   expect saved.load(".").values() == [2, 1]
 }
 
 test "the result can't be seen early, and the ratings can't change once it has been" {
-  var app = after_rating([3])
-  app.show_result()
-  expect app.asks_about("Clerk")
+  var sitting = after_rating([3])
+  sitting.show_result()
+  expect sitting.asks_about("Clerk")
 
-  app.rate(0)
-  app.show_result()
-  app.undo()
-  app.rate(1)
-  expect app.stage is :revealed(text) and text.starts_with("The new search did better.")
+  sitting.rate(0)
+  sitting.show_result()
+  sitting.undo()
+  sitting.rate(1)
+  expect sitting.stage is :revealed(text) and text.starts_with("The new search did better.")
   expect saved.load(".").values() == [3, 0]
 }
 
 test "what can't be saved doesn't happen" {
-  var app = after_rating([3])
+  var sitting = after_rating([3])
   Fs.free_bytes = 0
-  expect app.rate(0) fails io.Error { reason: :full, .. }
-  expect app.undo() fails io.Error { reason: :full, .. }
-  expect app.asks_about("Clerk") and app.rated_now.size == 1 and saved.load(".") == app.given
+  expect sitting.rate(0) fails io.Error { reason: :full, .. }
+  expect sitting.undo() fails io.Error { reason: :full, .. }
+  expect sitting.asks_about("Clerk")
+    and sitting.rated_now.size == 1
+    and saved.load(".") == sitting.given
 }
 
 test "a save that fails at any step leaves a whole file, and the next save mends it" {
-  var app = after_rating([3])
+  var sitting = after_rating([3])
   is_undo = each(false, true)
   Fs.failing_changes = [each(0..8)]
   was_saved = {
-    if is_undo { app.undo() } else { app.rate(0) }
+    if is_undo { sitting.undo() } else { sitting.rate(0) }
     true
   } catch _ {
     false
@@ -85,30 +87,30 @@ test "a save that fails at any step leaves a whole file, and the next save mends
   }
 
   // The last step syncs the folder, and by then the new file is in place.
-  expect app.asks_about("Clerk")
+  expect sitting.asks_about("Clerk")
   expect saved.load(".").values() == [3] or saved.load(".").values() == changed
-  app.rate(1)
+  sitting.rate(1)
   Disk.restart(each(0..3))
   expect saved.load(".").values() == [3, 1]
 }
 
 test "rating on skips the queries that are already decided" {
-  material = study_of(
+  study = study_of(
     ranked("driver", ["Trucker", "Golfer"]),
     ranked("chef", ["Chef", "Cook", "Baker"]) + ranked("driver", ["Trucker", "Golfer", "Pilot"]),
   )
-  var app = App.new(working_folder(), material, Ratings())
-  app.rate(3)
-  expect app.stage is :settled(1)
-  app.keep_rating()
-  expect app.asks_about("Pilot")
-  app.rate(0)
-  expect app.stage is :settled(0)
+  var sitting = Sitting.new(working_folder(), study, Ratings())
+  sitting.rate(3)
+  expect sitting.stage is :settled(1)
+  sitting.keep_rating()
+  expect sitting.asks_about("Pilot")
+  sitting.rate(0)
+  expect sitting.stage is :settled(0)
 
-  app.undo()
-  expect app.asks_about("Pilot")
-  app.undo()
-  expect app.asks_about("Chef")
+  sitting.undo()
+  expect sitting.asks_about("Pilot")
+  sitting.undo()
+  expect sitting.asks_about("Chef")
 }
 
 test "at every step, a sitting agrees with trying every remaining rating" (
@@ -119,21 +121,21 @@ test "at every step, a sitting agrees with trying every remaining rating" (
   old_hits = hits_of(old_found)
   new_hits = hits_of(new_found)
   deepest = (old_hits + new_hits).map(hit => hit.position).max() else 0
-  var app = App.new(working_folder(), study_of(old_hits, new_hits), Ratings())
-  while app.stage is :asking(question) {
-    possible = possible_differences(old_hits, new_hits, deepest, app.given)
+  var sitting = Sitting.new(working_folder(), study_of(old_hits, new_hits), Ratings())
+  while sitting.stage is :asking(question) {
+    possible = possible_differences(old_hits, new_hits, deepest, sitting.given)
     expect possible.any(each => each.sign() != possible[0].sign())
     expect question.progress is :open_winner
-    overall = score.bounds(app.material.stakes, app.given, :all_searches)
+    overall = score.bounds(sitting.study.stakes, sitting.given, :all_searches)
     expect possible.min() == overall.worst and possible.max() == overall.best
-    expect not app.given.has(question.pair)
-    app.rate(answers[app.given.size])
+    expect not sitting.given.has(question.pair)
+    sitting.rate(answers[sitting.given.size])
   }
 
-  app.show_result()
-  :revealed(text) = app.stage else panic("there's no result")
+  sitting.show_result()
+  :revealed(text) = sitting.stage else panic("there's no result")
   headlines = ["The old search did better.", "The two searches tied.", "The new search did better."]
-  expect possible_differences(old_hits, new_hits, deepest, app.given)
+  expect possible_differences(old_hits, new_hits, deepest, sitting.given)
     .all(each => text.starts_with(headlines[each.sign() + 1]))
 
   (worse, doubtful) = text.cut_text("Queries that may be worse")
@@ -142,7 +144,7 @@ test "at every step, a sitting agrees with trying every remaining rating" (
       old_hits.filter(hit => hit.pair.query == query.name),
       new_hits.filter(hit => hit.pair.query == query.name),
       deepest,
-      app.given,
+      sitting.given,
     )
     losses = changes.count(change => change < 0)
     expect worse.contains(query.name) == (losses == changes.size)
