@@ -4,12 +4,33 @@ import ./coverage { Coverage }
 import ./input/listings { Listings }
 import ./losses { Loss }
 import ./queries { Finding }
-import ./questions
 import ./ranking { Position }
 import ./ratings { Ratings }
-import ./score { Bounds, Stake, Verdict }
+import ./score { Bounds, Verdict }
 import ./study { Study }
 import ./traffic { Traffic, searches_of }
+
+// One list of queries. `rows` has a line for each finding, and none of the text names a listing.
+data Section { findings: List<Finding>, heading: Text, rows: Text, total: Text }
+
+// This names no listing, since a later sitting may ask about any of them for another query.
+pub fn for_reviewer(study: Study, so_far: Ratings) -> Text {
+  claim never uses loss_line
+
+  var text = summary(study, so_far)
+  for section in sections(study, so_far) { text += section.heading + section.rows + section.total }
+  text
+}
+
+// This adds the biggest losses. They say which version has a listing, so it isn't for the reviewer.
+pub fn full(study: Study, so_far: Ratings) -> Text {
+  var text = summary(study, so_far)
+  for section in sections(study, so_far) {
+    text += section.heading + rows_with_losses(section, study.listings) + section.total
+  }
+
+  text
+}
 
 table headline(verdict: Verdict) -> Str {
   :new_wins => "The new search did better."
@@ -18,57 +39,19 @@ table headline(verdict: Verdict) -> Str {
   :open     => "The winner isn't settled yet."
 }
 
-// This says which version has a listing, so it isn't for the reviewer.
-pub fn full(study: Study, so_far: Ratings) -> Text {
-  write(study.listings, study.stakes, study.coverage, study.traffic, so_far)
-}
-
-// This names no listing, since a later sitting may ask about any of them for another query.
-pub fn for_reviewer(study: Study, so_far: Ratings) -> Text {
-  write(none, study.stakes, study.coverage, study.traffic, so_far)
-}
-
-// Without `listings`, the biggest losses are left out.
-fn write(
-  listings: read Listings?,
-  stakes: [Stake],
-  covered: Coverage,
-  traffic: Traffic?,
-  so_far: Ratings,
-) -> Text {
-  overall = score.bounds(stakes, so_far, :all_searches)
-  rated = stakes.count(stake => so_far.has(stake.pair))
-  findings = queries.findings(stakes, so_far).sorted_by(
-    finding => (
-      finding.change.worst * searches_of(traffic, finding.query),
-      finding.change.worst,
-      finding.change.best,
-      finding.query[..],
-    )
-  )
-  worse = findings.filter(finding => finding.is_worse())
-  doubtful = findings.filter(finding => finding.may_be_worse())
-
+// The lines above the lists of queries.
+fn summary(study: Study, so_far: Ratings) -> Text {
+  overall = score.bounds(study.stakes, so_far, :all_searches)
+  rated = study.stakes.count(stake => so_far.has(stake.pair))
   var text = """
     {headline(overall.verdict())}
     Final difference, new minus old: {span(overall)}
 
     """
-  text += weighting(traffic)
-  text += "Pairs rated: {rated.with_commas()} of {stakes.size.with_commas()}\n"
-  text += export_warnings(covered)
-  if traffic is some(counted) { text += count_warning(counted.doubtful_lines) }
-  text += section("Queries that got worse", worse, findings.size, listings, traffic)
-  if not doubtful.is_empty() {
-    text += section(
-      "Queries that may be worse, and need more ratings",
-      doubtful,
-      findings.size,
-      listings,
-      traffic,
-    )
-  }
-
+  text += weighting(study.traffic)
+  text += "Pairs rated: {rated.with_commas()} of {study.stakes.size.with_commas()}\n"
+  text += export_warnings(study.coverage)
+  if study.traffic is some(counted) { text += count_warning(counted.doubtful_lines) }
   text
 }
 
@@ -103,46 +86,69 @@ fn count_warning(doubtful_lines: [Size]) -> Text {
   "Check searches.csv. Rows that may be miscounted: {rows}.\n"
 }
 
-fn section(
-  title: Str,
-  findings: [Finding],
-  query_count: Size,
-  listings: read Listings?,
-  traffic: Traffic?,
-) -> Text {
-  listed = if traffic is some(counted) {
-    weighted_rows(findings, listings, counted)
-  } else {
-    plain_rows(findings, listings)
+fn sections(study: Study, so_far: Ratings) -> List<Section> {
+  findings = queries.findings(study.stakes, so_far).sorted_by(
+    finding => (
+      finding.change.worst * searches_of(study.traffic, finding.query),
+      finding.change.worst,
+      finding.change.best,
+      finding.query[..],
+    )
+  )
+  worse = findings.filter(finding => finding.is_worse())
+  maybe_worse = findings.filter(finding => finding.may_be_worse())
+
+  var listed: List<Section> = [
+    Section.new("Queries that got worse", worse, findings.size, study.traffic),
+  ]
+  if not maybe_worse.is_empty() {
+    title = "Queries that may be worse, and need more ratings"
+    listed.push(Section.new(title, maybe_worse, findings.size, study.traffic))
   }
 
-  "\n{title}: {findings.size.with_commas()} of {query_count.with_commas()}\n{listed}"
+  listed
 }
 
-fn plain_rows(findings: [Finding], listings: read Listings?) -> Text {
-  rows: List<List<Text>> = findings.map(finding => ["", span(finding.change), finding.query])
-  with_losses(unicode.format_table(rows, [:left, :right]), findings, listings)
+fn Section.new(
+  title: Str,
+  take findings: List<Finding>,
+  query_count: Size,
+  traffic: Traffic?,
+) -> Section {
+  heading = "\n{title}: {findings.size.with_commas()} of {query_count.with_commas()}\n"
+  rows = rows_of(findings, traffic)
+  total = total_searches(findings, traffic)
+  Section { findings, heading, rows, total }
 }
 
-fn weighted_rows(findings: [Finding], listings: read Listings?, traffic: Traffic) -> Text {
+// The first column is empty, and makes the indent.
+fn rows_of(findings: [Finding], traffic: Traffic?) -> Text {
+  rows = findings.map(finding => cells_of(finding, traffic))
+  unicode.format_table(
+    rows,
+    if traffic is none { [:left, :right] } else { [:left, :right, :right] },
+  )
+}
+
+fn cells_of(finding: Finding, traffic: Traffic?) -> List<Text> {
+  some(counted) = traffic else return ["", span(finding.change), finding.query]
+  ["", span(finding.change), searches_in_words(counted.by_query[finding.query]), finding.query]
+}
+
+fn total_searches(findings: [Finding], traffic: Traffic?) -> Text {
+  some(counted) = traffic else return ""
   if findings.is_empty() { return "" }
 
-  rows: List<List<Text>> = findings.map(finding => {
-    ["", span(finding.change), searches_in_words(traffic.by_query[finding.query]), finding.query]
-  })
-
-  listed = with_losses(unicode.format_table(rows, [:left, :right, :right]), findings, listings)
-  together = findings.sum(finding => traffic.by_query[finding.query])
-  "{listed}  Together: {together.with_commas()} of {searches_in_words(traffic.in_results())}\n"
+  together = findings.sum(finding => counted.by_query[finding.query])
+  "  Together: {together.with_commas()} of {searches_in_words(counted.in_results())}\n"
 }
 
-// `rows` has one line for each finding. The losses go in afterward, so that they widen no column.
-fn with_losses(rows: Str, findings: [Finding], listings: read Listings?) -> Text {
-  some(named) = listings else return rows
+// The losses go in once the rows are laid out, so that they widen no column.
+fn rows_with_losses(section: Section, listings: Listings) -> Text {
   var text = ""
-  for at, row in rows.lines() {
+  for at, row in section.rows.lines() {
     text.add("{row}\n")
-    if findings[at].biggest_loss is some(loss) { text.add(loss_line(loss, named)) }
+    if section.findings[at].biggest_loss is some(loss) { text.add(loss_line(loss, listings)) }
   }
 
   text

@@ -5,6 +5,7 @@ import ./ratings { Pair, Rating }
 import ./samples {
   listings_of, random_counts, random_hits, random_ratings, ranked, study_of, traffic_of,
 }
+import ./score { Stake }
 
 const even = Coverage { old_depth: 2, new_depth: 2, old_only: 0, new_only: 0 }
 
@@ -18,7 +19,8 @@ fn report_on(rows: [(Str, Int, Rating?)], covered: Coverage = even) -> Text {
     if rating is some(given) { so_far[pair] = given }
   }
 
-  write(listings_of(stakes.map(stake => stake.pair.listing)), stakes, covered, none, so_far)
+  listings = listings_of(stakes.map(stake => stake.pair.listing))
+  full(study.made_up(listings, stakes, covered), so_far)
 }
 
 fn report_of(old_hits: [Hit], new_hits: [Hit], traffic: Traffic?, given: Ratings) -> Text {

@@ -1,4 +1,4 @@
-// The tests in input/ load their studies with these helpers too.
+// The tests of input/ and of the report use these helpers too.
 import csv
 import io
 import system { FakeDisk }
@@ -41,6 +41,11 @@ pub fn write_columns(name: Str, columns: [List<Text>]) {
   }
 
   Fs.files["s/{name}"] = text.into_bytes()
+}
+
+// Makes a study whose stakes and coverage needn't come from any results.
+pub fn made_up(take listings: Listings, take stakes: List<Stake>, coverage: Coverage) -> Study {
+  Study { listings, stakes, coverage, traffic: none }
 }
 
 test "no kind of space around a query or an id makes it another one" {
