@@ -37,13 +37,10 @@ pub type Sitting {
   pub readonly rated_now: List<Pair> = [],
   pub readonly stage: Stage,
 }
-  // Whatever has been rated or undone, the questions go on while the winner is open.
-  claim @stage is :asking(_)
-    or score.bounds(@study.stakes, @given, :all_searches).verdict() is not :open
-
-  // The screen is never out of date.
+  // The screen is never out of date, and shows the result only if the winner is settled.
   claim match @stage {
     :revealed(text) => text == report.for_reviewer(@study, @given)
+      and not is_open(@study.stakes, @given, :all_searches)
     else => is_due(@stage, @study, @given, @goal)
   }
 
@@ -81,6 +78,16 @@ spec fn agree_except(one: Ratings, other: Ratings, pair: Pair) -> Bool {
 // A change that leaves the winner open cancels the wish to keep rating.
 spec fn goal_after(before: Goal, study: Study, changed: Ratings) -> Goal {
   if is_open(study.stakes, changed, :all_searches) { :winner } else { before }
+}
+
+// The only reasons to refuse a rating or an undo. The last is that the file has a rating which
+// isn't among those `given`.
+spec fn could_not_save(given: Ratings) -> Bool {
+  saved.save failed _
+    or saved.load failed _
+    or LockedFolder.is_replaced failed _
+    or LockedFolder.is_replaced returned true
+    or (last saved.load returned on_disk and not can_become(on_disk, given))
 }
 
 // Says that this is the stage to show until the result is revealed. The questions go on while the
@@ -125,22 +132,32 @@ pub fn Sitting.new(take folder: LockedFolder, take study: Study, take given: Rat
   claim identical(result.study, study) and identical(result.given, given)
   claim result.goal is :winner and result.rated_now.is_empty() and result.stage is not :revealed(_)
 
-  stage = blind_stage(study, given, :winner)
+  stage = if is_winner_open(study, given) {
+    stage_while_open(study, given)
+  } else {
+    stage_once_settled(study, given, :winner)
+  }
+
   Sitting { folder, study, given, stage }
 }
 
-fn blind_stage(study: Study, given: Ratings, goal: Goal) -> Stage {
-  // The result is offered only when the winner is settled, and by default as soon as it is.
-  spec is_settled = score.bounds(study.stakes, given, :all_searches).is_settled()
-  claim if not is_settled { result is :asking(_) }
-  claim if is_settled and goal is :winner { result is :settled(_) }
+fn is_winner_open(study: Study, given: Ratings) -> Bool {
+  not score.bounds(study.stakes, given, :all_searches).is_settled()
+}
+
+fn stage_while_open(study: Study, given: Ratings) -> Stage {
+  proved require is_open(study.stakes, given, :all_searches)
+
+  claim every goal: Goal { is_due(result, study, given, goal) }
+
+  ask(study.listings, study.stakes, given, :all_searches, :open_winner)
+}
+
+fn stage_once_settled(study: Study, given: Ratings, goal: Goal) -> Stage {
+  proved require not is_open(study.stakes, given, :all_searches)
 
   claim is_due(result, study, given, goal)
   claim if result is :settled(open) { (open == 0) == queries.are_all_decided(study.stakes, given) }
-
-  if not score.bounds(study.stakes, given, :all_searches).is_settled() {
-    return ask(study.listings, study.stakes, given, :all_searches, :open_winner)
-  }
 
   open = queries.undecided(study.stakes, given)
   if goal is :winner or open.is_empty() { return :settled(open.size) }
@@ -213,8 +230,13 @@ fn Sitting.commit(edit self, take changed: Ratings, take rated_now: List<Pair>) 
   saved.save(@folder.path, changed)
   @given = changed
   @rated_now = rated_now
-  @stage = blind_stage(@study, @given, @goal)
-  if @stage is :asking(next) and next.progress is :open_winner { @goal = :winner }
+  if is_winner_open(@study, @given) {
+    // Otherwise more questions would follow the winner's, and "At most" wouldn't have counted them.
+    @goal = :winner
+    @stage = stage_while_open(@study, @given)
+  } else {
+    @stage = stage_once_settled(@study, @given, @goal)
+  }
 }
 
 pub fn Sitting.rate(edit self, rating: Rating) {
@@ -235,13 +257,7 @@ pub fn Sitting.rate(edit self, rating: Rating) {
   }
 
   claim if fails or (old @stage) is not :asking(_) { identical(self, old self) }
-  claim if fails {
-    saved.save failed _
-      or saved.load failed _
-      or LockedFolder.is_replaced failed _
-      or LockedFolder.is_replaced returned true
-      or (last saved.load returned on_disk and not can_become(on_disk, @given))
-  }
+  claim if fails { could_not_save(@given) }
 
   :asking(question) = @stage else return
   changed = with_rating(@given, question.pair, rating)
@@ -267,13 +283,7 @@ pub fn Sitting.undo(edit self) {
   }
 
   claim if fails or not is_allowed { identical(self, old self) }
-  claim if fails {
-    saved.save failed _
-      or saved.load failed _
-      or LockedFolder.is_replaced failed _
-      or LockedFolder.is_replaced returned true
-      or (last saved.load returned on_disk and not can_become(on_disk, @given))
-  }
+  claim if fails { could_not_save(@given) }
 
   if not @can_undo() { return }
   last = @rated_now.size - 1
@@ -286,7 +296,7 @@ pub fn Sitting.keep_rating(edit self) {
 
   if @stage is not :settled(_) { return }
   @goal = :every_query
-  @stage = blind_stage(@study, @given, @goal)
+  @stage = stage_once_settled(@study, @given, @goal)
 }
 
 // There's no way back from here, because watching the result change would show which version a
