@@ -1,7 +1,7 @@
 // Sets the two versions' results side by side.
 import ./ranking { Hit, Position, depth, final_score, weight, weight_given, worth }
 import ./ratings { Pair, Ratings, can_become }
-import ./score { Stake, difference, exact_swing, has_each_pair_once }
+import ./score { Stake, Version, difference, exact_swing, has_each_pair_once }
 import ./traffic { Traffic, searches_of }
 
 // What's known of a pair from the hits that have been added so far.
@@ -9,11 +9,11 @@ data Placing { swing: Int = 0, old_position: Position? = none, new_position: Pos
 
 // Returns one stake for each pair that either version found.
 pub fn compare(old_hits: [Hit], new_hits: [Hit], traffic: Traffic?) -> List<Stake> {
-  spec bottom = max(depth(old_hits), depth(new_hits))
+  spec deepest = max(depth(old_hits), depth(new_hits))
   claim every final: Ratings {
     difference(result, final, :all_searches)
-      == final_score(new_hits, bottom, traffic, final)
-        - final_score(old_hits, bottom, traffic, final)
+      == final_score(new_hits, deepest, traffic, final)
+        - final_score(old_hits, deepest, traffic, final)
   }
 
   claim has_each_pair_once(result)
@@ -24,7 +24,7 @@ pub fn compare(old_hits: [Hit], new_hits: [Hit], traffic: Traffic?) -> List<Stak
   // A swing is how much more weight the new version gives the pair.
   claim every stake in result {
     stake.swing
-      == weight_given(new_hits, bottom, stake.pair) - weight_given(old_hits, bottom, stake.pair)
+      == weight_given(new_hits, deepest, stake.pair) - weight_given(old_hits, deepest, stake.pair)
   }
 
   claim every stake in result { stake.searches == searches_of(traffic, stake.pair.query) }
@@ -35,8 +35,8 @@ pub fn compare(old_hits: [Hit], new_hits: [Hit], traffic: Traffic?) -> List<Stak
 
   deepest = max(depth(old_hits), depth(new_hits))
   var placings = Map<Pair, Placing>()
-  add_version(edit placings, new_hits, deepest, sign: 1)
-  add_version(edit placings, old_hits, deepest, sign: -1)
+  add_version(edit placings, new_hits, deepest, :new_search)
+  add_version(edit placings, old_hits, deepest, :old_search)
   stakes = placings.entry_list().map(entry => Stake {
     pair: entry.key,
     swing: entry.value.swing,
@@ -76,13 +76,11 @@ spec fn total(placings: Map<Pair, Placing>, traffic: Traffic?, final: Ratings) -
   placings.entry_list().sum(entry => entry.value.swing * worth(entry.key, traffic, final))
 }
 
-// `sign` is 1 for the new version, and -1 for the old one.
-fn add_version(edit placings: Map<Pair, Placing>, hits: [Hit], deepest: Int, sign: Int) {
-  require sign == 1 or sign == -1
-
+fn add_version(edit placings: Map<Pair, Placing>, hits: [Hit], deepest: Int, version: Version) {
   claim every traffic: Traffic?, final: Ratings {
     total(placings, traffic, final)
-      == total(old placings, traffic, final) + sign * final_score(hits, deepest, traffic, final)
+      == total(old placings, traffic, final)
+        + version.sign * final_score(hits, deepest, traffic, final)
   }
 
   claim every pair: Pair {
@@ -91,7 +89,7 @@ fn add_version(edit placings: Map<Pair, Placing>, hits: [Hit], deepest: Int, sig
 
   claim every pair: Pair {
     placing_of(placings, pair).swing
-      == placing_of(old placings, pair).swing + sign * weight_given(hits, deepest, pair)
+      == placing_of(old placings, pair).swing + version.sign * weight_given(hits, deepest, pair)
   }
 
   // This version's positions are filled in, and the other's are left alone.
@@ -100,7 +98,7 @@ fn add_version(edit placings: Map<Pair, Placing>, hits: [Hit], deepest: Int, sig
     after = placing_of(placings, pair)
     if not finds(hits, pair) {
       after.old_position == before.old_position and after.new_position == before.new_position
-    } else if sign == 1 {
+    } else if version is :new_search {
       is_position_in(hits, pair, after.new_position) and after.old_position == before.old_position
     } else {
       is_position_in(hits, pair, after.old_position) and after.new_position == before.new_position
@@ -108,11 +106,11 @@ fn add_version(edit placings: Map<Pair, Placing>, hits: [Hit], deepest: Int, sig
   }
 
   for hit in hits {
-    add_hit(edit placings, hit, sign * weight(hit.position, deepest), is_new: sign == 1)
+    add_hit(edit placings, hit, version.sign * weight(hit.position, deepest), version)
   }
 }
 
-fn add_hit(edit placings: Map<Pair, Placing>, hit: Hit, amount: Int, is_new: Bool) {
+fn add_hit(edit placings: Map<Pair, Placing>, hit: Hit, amount: Int, version: Version) {
   claim every traffic: Traffic?, final: Ratings {
     total(placings, traffic, final)
       == total(old placings, traffic, final) + amount * worth(hit.pair, traffic, final)
@@ -120,7 +118,10 @@ fn add_hit(edit placings: Map<Pair, Placing>, hit: Hit, amount: Int, is_new: Boo
 
   edit placing = placings.get_or_insert(hit.pair, Placing {})
   placing.swing += amount
-  if is_new { placing.new_position = hit.position } else { placing.old_position = hit.position }
+  match version {
+    :old_search => placing.old_position = hit.position
+    :new_search => placing.new_position = hit.position
+  }
 }
 
 // No way of rating the rest overturns a verdict. This is in terms of each version's own score, so

@@ -66,14 +66,14 @@ pub proof fn bounds_are_mirrored(one: [Stake], other: [Stake], so_far: Ratings, 
   same_sum(
     one,
     other,
-    x => exact_swing(x, scale) * score.extreme_rating(x, so_far, -1),
-    y => -(exact_swing(y, scale) * score.extreme_rating(y, so_far, 1)),
+    x => exact_swing(x, scale) * score.extreme_rating(x, so_far, :old_search),
+    y => -(exact_swing(y, scale) * score.extreme_rating(y, so_far, :new_search)),
   )
   same_sum(
     one,
     other,
-    x => exact_swing(x, scale) * score.extreme_rating(x, so_far, 1),
-    y => -(exact_swing(y, scale) * score.extreme_rating(y, so_far, -1)),
+    x => exact_swing(x, scale) * score.extreme_rating(x, so_far, :new_search),
+    y => -(exact_swing(y, scale) * score.extreme_rating(y, so_far, :old_search)),
   )
 }
 

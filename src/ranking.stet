@@ -11,7 +11,7 @@ pub const max_score = 1_000_000_000_000_000_000
 
 pub data Hit { pair: Pair, position: Position }
 
-// Returns the lowest position that's used, or 0 if there are no hits.
+// Returns the deepest position that's used, or 0 if there are no hits.
 pub fn depth(hits: [Hit]) -> Int {
   claim every hit in hits { hit.position <= result }
   claim result == 0 or any hit in hits { hit.position == result }
@@ -29,8 +29,8 @@ pub fn weight(position: Position, deepest: Int) -> Int {
 
   claim result == exact_weight(position, deepest)
 
-  from_bottom = deepest - position + 1
-  from_bottom * from_bottom
+  height = deepest - position + 1
+  height * height
 }
 
 pub spec fn exact_weight(position: Int, deepest: Int) -> Int {

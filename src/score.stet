@@ -4,6 +4,12 @@ import ./ranking { Position }
 import ./ratings { Pair, Rating, Ratings, can_become, top_rating }
 import ./traffic { Searches }
 
+// `sign` is the way that a version's points move the difference.
+pub table Version | sign: Int {
+  old_search      | -1
+  new_search      | 1
+}
+
 // What rides on one pair. Each point of its rating adds `swing` to the difference, for each of its
 // query's searches. A position is none if that version didn't find the pair.
 pub data Stake {
@@ -40,18 +46,17 @@ pub spec fn difference(stakes: [Stake], final: Ratings, scale: Scale) -> Int {
   stakes.sum(stake => exact_swing(stake, scale) * (final.get(stake.pair) else 0))
 }
 
-// The rating that a pair has, or else the one that most helps the new version (`toward` is 1) or
-// the old one (-1).
-pub spec fn extreme_rating(stake: Stake, so_far: Ratings, toward: Int) -> Rating {
-  so_far.get(stake.pair) else if stake.swing.sign() == toward { 3 } else { 0 }
+// The rating that a pair has, or else the one that most helps this version.
+pub spec fn extreme_rating(stake: Stake, so_far: Ratings, version: Version) -> Rating {
+  so_far.get(stake.pair) else if stake.swing.sign() == version.sign { 3 } else { 0 }
 }
 
 pub spec fn lowest(stakes: [Stake], so_far: Ratings, scale: Scale) -> Int {
-  stakes.sum(stake => exact_swing(stake, scale) * extreme_rating(stake, so_far, -1))
+  stakes.sum(stake => exact_swing(stake, scale) * extreme_rating(stake, so_far, :old_search))
 }
 
 pub spec fn highest(stakes: [Stake], so_far: Ratings, scale: Scale) -> Int {
-  stakes.sum(stake => exact_swing(stake, scale) * extreme_rating(stake, so_far, 1))
+  stakes.sum(stake => exact_swing(stake, scale) * extreme_rating(stake, so_far, :new_search))
 }
 
 // Says whether the remaining ratings decide who is ahead.
@@ -124,18 +129,18 @@ pub proof fn settled_stays_settled(stakes: [Stake], so_far: Ratings, later: Rati
 }
 
 // Rates the rest so as to help one version most. Only the proof below calls this.
-fn rate_the_rest(stakes: [Stake], so_far: Ratings, toward: Int) -> Ratings {
+fn rate_the_rest(stakes: [Stake], so_far: Ratings, version: Version) -> Ratings {
   proved require has_each_pair_once(stakes)
 
   claim can_become(so_far, result)
   claim every stake in stakes {
-    result.get(stake.pair) == some(extreme_rating(stake, so_far, toward))
+    result.get(stake.pair) == some(extreme_rating(stake, so_far, version))
   }
 
   var final = copy so_far
   for stake in stakes {
     if not so_far.has(stake.pair) {
-      final[stake.pair] = if stake.swing.sign() == toward { top_rating } else { 0 }
+      final[stake.pair] = if stake.swing.sign() == version.sign { top_rating } else { 0 }
     }
   }
 
@@ -147,8 +152,8 @@ fn rate_the_rest(stakes: [Stake], so_far: Ratings, toward: Int) -> Ratings {
 pub proof fn bounds_are_reached(stakes: [Stake], so_far: Ratings, scale: Scale) {
   require has_each_pair_once(stakes)
 
-  spec for_old = rate_the_rest(stakes, so_far, -1)
-  spec for_new = rate_the_rest(stakes, so_far, 1)
+  spec for_old = rate_the_rest(stakes, so_far, :old_search)
+  spec for_new = rate_the_rest(stakes, so_far, :new_search)
   claim can_become(so_far, for_old)
     and difference(stakes, for_old, scale) == bounds(stakes, so_far, scale).worst
   claim can_become(so_far, for_new)

@@ -25,10 +25,10 @@ pub fn load_searches(folder: Path, old_hits: [Hit], new_hits: [Hit]) -> Traffic?
 
 // No message names a version, since the reviewer may see it.
 fn read_searches(folder: Path, old_hits: [Hit], new_hits: [Hit]) -> Traffic {
-  spec bottom = max(depth(old_hits), depth(new_hits))
+  spec deepest = max(depth(old_hits), depth(new_hits))
   claim if succeeds {
-    top_score(old_hits, bottom, result) <= max_score
-      and top_score(new_hits, bottom, result) <= max_score
+    top_score(old_hits, deepest, result) <= max_score
+      and top_score(new_hits, deepest, result) <= max_score
   }
 
   wanted = queries_in(old_hits).union(queries_in(new_hits))
