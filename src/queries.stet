@@ -1,7 +1,6 @@
 // How each query did by itself, in a single search.
 import ./comparison { compare }
 import ./losses { Loss }
-import ./questions { is_next, is_worth_asking, open_has_a_question }
 import ./ranking { Hit, depth, weight_given }
 import ./ratings { Pair, Ratings, can_become }
 import ./score { Bounds, Stake, bounds, difference, has_each_pair_once, highest, is_open, lowest }
@@ -263,55 +262,4 @@ proof fn same_findings(one: [Stake], other: [Stake], so_far: Ratings) {
   } by {
     same_loss(one, other, so_far, finding.query)
   }
-}
-
-pub proof fn undecided_has_a_question(stakes: [Stake], so_far: Ratings) {
-  claim are_all_decided(stakes, so_far)
-    or any stake in open_stakes(stakes, so_far) { is_worth_asking(stake, so_far, :one_search) }
-
-  prove every query: Text {
-    if is_undecided(stakes, query, so_far) {
-      any stake in open_stakes(stakes, so_far) { is_worth_asking(stake, so_far, :one_search) }
-    }
-  } by {
-    open_has_a_question(stakes_of(stakes, query), so_far, :one_search)
-  }
-}
-
-pub proof fn undecided_have_fewer_left(
-  stakes: [Stake],
-  so_far: Ratings,
-  later: Ratings,
-  rated: Pair,
-) {
-  require can_become(so_far, later), later.has(rated)
-
-  spec before =
-    open_stakes(stakes, so_far).count(stake => is_worth_asking(stake, so_far, :one_search))
-  spec after = open_stakes(stakes, later).count(stake => is_worth_asking(stake, later, :one_search))
-  claim if is_next(rated, open_stakes(stakes, so_far), so_far, :one_search) { after < before }
-
-  // No query joins the undecided ones.
-  prove every query: Text {
-    if is_undecided(stakes, query, later) { is_undecided(stakes, query, so_far) }
-  } by {
-    score.settled_stays_settled(stakes_of(stakes, query), so_far, later, :one_search)
-  }
-
-  // As counts over the same list, the two can be compared a stake at a time.
-  prove before == stakes.count(stake => is_waiting(stake, stakes, so_far))
-  prove after == stakes.count(stake => is_waiting(stake, stakes, later))
-  prove every stake in stakes {
-    if is_waiting(stake, stakes, later) { is_waiting(stake, stakes, so_far) }
-  }
-
-  prove if is_next(rated, open_stakes(stakes, so_far), so_far, :one_search) {
-    any stake in stakes {
-      is_waiting(stake, stakes, so_far) and not is_waiting(stake, stakes, later)
-    }
-  }
-}
-
-spec fn is_waiting(stake: Stake, stakes: [Stake], so_far: Ratings) -> Bool {
-  is_undecided(stakes, stake.pair.query, so_far) and is_worth_asking(stake, so_far, :one_search)
 }

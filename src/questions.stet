@@ -1,6 +1,6 @@
 // Chooses what to ask the reviewer.
-import ./ratings { Pair, Ratings, can_become }
-import ./score { Scale, Stake, bounds, exact_swing, is_open }
+import ./ratings { Pair, Ratings }
+import ./score { Scale, Stake, exact_swing }
 
 // Over all the searches, nothing is worth asking about a query that has none.
 pub spec fn is_worth_asking(stake: Stake, so_far: Ratings, scale: Scale) -> Bool {
@@ -57,29 +57,4 @@ pub fn count_left(stakes: [Stake], so_far: Ratings, scale: Scale) -> Size {
 
 fn is_left(stake: Stake, so_far: Ratings, scale: Scale) -> Bool {
   stake.swing != 0 and not so_far.has(stake.pair) and (scale is :one_search or stake.searches != 0)
-}
-
-pub proof fn never_run_out_early(stakes: [Stake], so_far: Ratings, scale: Scale) {
-  claim if next(stakes, so_far, scale) is none { bounds(stakes, so_far, scale).is_settled() }
-}
-
-pub proof fn open_has_a_question(stakes: [Stake], so_far: Ratings, scale: Scale) {
-  claim if is_open(stakes, so_far, scale) {
-    any stake in stakes { is_worth_asking(stake, so_far, scale) }
-  }
-}
-
-pub proof fn fewer_are_left(
-  stakes: [Stake],
-  so_far: Ratings,
-  later: Ratings,
-  rated: Pair,
-  scale: Scale,
-) {
-  require can_become(so_far, later), later.has(rated)
-
-  claim if is_next(rated, stakes, so_far, scale) {
-    stakes.count(stake => is_worth_asking(stake, later, scale))
-      < stakes.count(stake => is_worth_asking(stake, so_far, scale))
-  }
 }

@@ -4,6 +4,7 @@ part blindness
 
 import ./folders { LockedFolder }
 import ./input/listings { Listing, Listings, is_filed_by_id }
+import ./proofs/questions_left
 import ./queries
 import ./questions { is_next, is_worth_asking }
 import ./ratings { Pair, Rating, Ratings, can_become, with_rating, without_rating }
@@ -163,7 +164,7 @@ fn stage_once_settled(study: Study, given: Ratings, goal: Goal) -> Stage {
   if goal is :winner or open.is_empty() { return :settled(open.size) }
   open_stakes = study.stakes.filter(stake => open.has(stake.pair.query))
   prove identical(open_stakes, queries.open_stakes(study.stakes, given))
-  proof queries.undecided_has_a_question(study.stakes, given)
+  proof questions_left.undecided_has_a_question(study.stakes, given)
   ask(study.listings, open_stakes, given, :one_search, :open_queries(open.size))
 }
 
@@ -262,8 +263,10 @@ pub fn Sitting.rate(edit self, rating: Rating) {
   :asking(question) = @stage else return
   changed = with_rating(@given, question.pair, rating)
   proof score.settled_stays_settled(@study.stakes, @given, changed, :all_searches)
-  proof questions.fewer_are_left(@study.stakes, @given, changed, question.pair, :all_searches)
-  proof queries.undecided_have_fewer_left(@study.stakes, @given, changed, question.pair)
+  proof questions_left.at_most_falls_for_winner(
+    @study.stakes, @given, changed, question.pair, :all_searches,
+  )
+  proof questions_left.at_most_falls_after_k(@study.stakes, @given, changed, question.pair)
   @commit(changed, @rated_now + [question.pair])
 }
 
