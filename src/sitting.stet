@@ -1,6 +1,6 @@
 // One sitting of a reviewer. The stakes are private here, so the screen can draw only what a Stage
 // holds, and that says nothing of either version until the result is revealed.
-part blindness
+part proofs/blindness
 
 import ./folders { LockedFolder }
 import ./input/listings { Listing, Listings, is_filed_by_id }

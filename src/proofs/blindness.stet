@@ -2,13 +2,13 @@
 // alike, stay alike whatever the reviewer does, and give the screen the same things to draw.
 part of sitting
 
-import ./input/results { has_listing_of_each }
+import ../input/results { has_listing_of_each }
+import ../queries { open_stakes }
+import ../ranking { Hit }
+import ../traffic { Traffic }
 import ./mirror {
   are_mirrored, bounds_are_mirrored, same_count, same_question, same_undecided, swapping_mirrors,
 }
-import ./queries { open_stakes }
-import ./ranking { Hit }
-import ./traffic { Traffic }
 
 spec fn are_swapped(one: Study, other: Study) -> Bool {
   identical(one.listings, other.listings) and are_mirrored(one.stakes, other.stakes)

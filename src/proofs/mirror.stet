@@ -1,12 +1,12 @@
 // Proofs that nothing which a question is made from changes if the two versions change places.
 // Their stakes then have opposite swings, and come in another order.
-import ./comparison { compare }
-import ./queries { counts_undecided, is_undecided, open_stakes, stakes_of }
-import ./questions { is_next, is_worth_asking }
-import ./ranking { Hit }
-import ./ratings { Pair, Ratings }
-import ./score { Scale, Stake, exact_swing, has_each_pair_once, highest, is_open, lowest }
-import ./traffic { Traffic }
+import ../comparison { compare }
+import ../queries { counts_undecided, is_undecided, open_stakes, stakes_of }
+import ../questions { is_next, is_worth_asking }
+import ../ranking { Hit }
+import ../ratings { Pair, Ratings }
+import ../score { Scale, Stake, exact_swing, has_each_pair_once, highest, is_open, lowest }
+import ../traffic { Traffic }
 
 spec fn is_opposite(x: Stake, y: Stake) -> Bool {
   x.pair == y.pair and x.swing == -y.swing and x.searches == y.searches
