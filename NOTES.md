@@ -30,7 +30,10 @@ None.
 
 ## Other rules
 ### The files
-- Queries and ids are compared exactly, apart from any kind of space around them.
+- Any kind of space around a query or an id doesn't count. Ids are otherwise compared exactly, as
+  queries are.
+- Headings may have any capitals from A to Z, and any kind of space around them. A file with two
+  headings for a column that's read is refused.
 - Other columns are ignored and never shown. Two of them are refused only if their headings are
   exactly the same, and not empty.
 - A results file is refused if it's empty, isn't UTF-8, names an unknown listing, or gives a query a
@@ -42,11 +45,16 @@ None.
   can't be saved if ratings.json is a link.
 
 ### searches.csv
-- The limit of 1,000,000,000 searches is for one row, and a query's rows may add up to more.
-- If the file lacks several queries, the first in order of query is named.
-- A row that may be miscounted is counted even if it has 0 searches, or repeats another. Spaces
-  around its query don't count, even behind an invisible character. A line break is an LF or a CR,
-  and one at either end of a query is just a space.
+- A row's count is a whole number from 0 to 1,000,000,000. A query's rows add up, and may come to
+  more.
+- The file is refused if it can't be read, has a bad row, lacks a query that's in the results or
+  gives them all 0, or if a version's score with every rating 3 would be over 10^18. If it lacks
+  several queries, the first in order of query is named.
+- Counts aren't saved. If they change, the ratings are reused, and the winner may open again.
+- The result and `report` say how many rows may be miscounted, and give the first one's line. Such a
+  row's query is in neither results file, and either has an LF or a CR inside, or would match one
+  but for capitals from A to Z, byte-order marks, zero-width spaces and the spaces around it, even
+  behind those. It's counted even if it has 0 searches, or repeats another row.
 
 ### The questions
 - A version that can no longer lose, but can still tie, hasn't won. The questions go on until it's
@@ -54,6 +62,8 @@ None.
 - Of two pairs that can move the score equally, the one whose weight differs more is asked about
   first. After that they go in order of query, and then of listing id. So after `k`, the queries
   with 0 searches come last.
+- No screen before the result names a version or gives a score. "At most" counts the unrated pairs
+  that can move the final difference, or after `k`, an undecided query's own.
 - A query is undecided until it's known to be better, worse or the same. So the screen may count
   more undecided queries than the report lists as maybe worse.
 - After seeing the result, start another sitting and press `k` to decide the remaining queries. An
@@ -62,19 +72,23 @@ None.
 ### The report
 - Its rows go by the low end of the range times the searches, and then by the low end, the high end
   and the query. One search is singular, even in "Together: 1 of 1 search".
-- Ids are ordered as text, both for the questions and for the biggest loss, so "10" comes before
-  "9".
+- Only a query that's known to be worse has a biggest loss. A listing's points are its rating times
+  its weight in the new version, less the same in the old, so the loss can be more than the query's
+  own. The line ends with "not in new" if the new version lacks the pair.
+- Of two listings that cost a query equally, the first by id is named. Ids are ordered as text, as
+  for the questions, so "10" comes before "9".
 - In a query, a title or an id, each control character becomes U+FFFD, and the invisible marks of
   text direction are left out.
-- The positions' weights and the warnings about exports take in even a query with 0 searches.
+- The warnings about exports are in the result too. They give each file's deepest position, or how
+  many of its queries the other lacks, and take in even a query with 0 searches.
 
 ### Saving
-- A rating follows its query and listing id, so it's reused when the results or the listing's text
-  change, and kept when neither version finds the pair any more.
+- A rating is kept even when neither version finds its pair any more.
 - A rating or an undo that can't be saved, as when the folder is gone, isn't accepted. The screen
   stays as it was, with a warning until the sitting moves on. If the disk failed at the save's last
   step, ratings.json may hold the change anyway. The next save replaces it, but after quitting
   first, it stands.
+- Even an exact copy of the folder counts as another folder, and then neither one is changed.
 - A damaged ratings.json is refused and left as it is, even if it's damaged during a sitting.
 - If something else adds or changes a saved rating during a sitting, ratings and undo are refused,
   and the screen says to start again. A rating for the pair on the screen is just replaced, and ones
